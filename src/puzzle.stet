@@ -7,6 +7,10 @@ pub data Lane { from: Size, to: Size }
 
 pub fn Lane.touches(self, island: Int) -> Bool { @from == island or @to == island }
 
+pub fn Lane.other_end(self, island: Size) -> Size {
+  if @from == island { @to } else { @from }
+}
+
 pub fn Lane.span(self, sites: [Point]) -> Span { Span { from: sites[@from], to: sites[@to] } }
 
 pub type Puzzle {
@@ -21,6 +25,12 @@ pub type Puzzle {
   claim every lane in @lanes { lane.from < @sites.size and lane.to < @sites.size }
   claim every island, listed in @lanes_at {
     listed == range_list(0, @lanes.size).filter(lane => @lanes[lane].touches(island))
+  }
+  claim every island, listed in @lanes_at {
+    (every lane in listed { lane < @lanes.size and @lanes[lane].touches(island) })
+      and every index, lane in @lanes {
+        if lane.touches(island) { listed.has(index) }
+      }
   }
   claim every lane, listed in @crossers {
     every other in listed {
