@@ -1,0 +1,129 @@
+// What's known so far about each lane, and the arguments from capacity and from crossings. Each
+// argument claims that it never rules out a solution.
+import ./puzzle { Puzzle }
+import ./solution { is_solution, max_per_lane }
+
+// A lane has at least `fewest` bridges, which are the ones drawn so far, and at most `most`.
+pub type Bounds { pub readonly fewest: List<Int>, pub readonly most: List<Int> }
+  claim @fewest.size == @most.size
+
+pub spec fn Bounds.allows(self, bridges: [Int]) -> Bool {
+  bridges.size == @fewest.size
+    and every lane, count in bridges { @fewest[lane] <= count <= @most[lane] }
+}
+
+// The bridges are a solution that hasn't been ruled out.
+pub spec fn Bounds.admits(self, puzzle: Puzzle, bridges: [Int]) -> Bool {
+  is_solution(puzzle, bridges) and @allows(bridges)
+}
+
+// No solution that `earlier` admitted has been ruled out since.
+pub spec fn Bounds.follows_from(self, earlier: Bounds, puzzle: Puzzle) -> Bool {
+  every bridges: List<Int> {
+    if earlier.admits(puzzle, bridges) { @allows(bridges) }
+  }
+}
+
+// No solution has been ruled out.
+pub spec fn Bounds.is_sound(self, puzzle: Puzzle) -> Bool {
+  every bridges: List<Int> {
+    if is_solution(puzzle, bridges) { @allows(bridges) }
+  }
+}
+
+// What the numbers alone say, before any bridge is drawn.
+pub fn Bounds.new(puzzle: Puzzle) -> Bounds {
+  claim result.is_sound(puzzle)
+
+  var bounds = Bounds {
+    fewest: List.filled(puzzle.lanes.size, 0),
+    most: List.filled(puzzle.lanes.size, max_per_lane),
+  }
+
+  for island in 0..puzzle.sites.size {
+    invariant bounds.is_sound(puzzle)
+
+    bounds.limit_at(puzzle, island)
+  }
+
+  bounds
+}
+
+pub fn Bounds.is_open(self, lane: Size) -> Bool { @fewest[lane] != @most[lane] }
+
+pub fn Bounds.open_lanes(self) -> List<Size> {
+  claim result.is_empty() == (@fewest == @most)
+
+  var open = List<Size>()
+  for lane in 0..@fewest.size {
+    if @is_open(lane) { open.push(lane) }
+  }
+
+  open
+}
+
+// What's left of an island's number for one of its lanes, if its other lanes hold `assumed`.
+fn share(puzzle: Puzzle, assumed: [Int], island: Size, lane: Size) -> Int {
+  puzzle.counts[island] - (puzzle.lanes_at[island].sum(other => assumed[other]) - assumed[lane])
+}
+
+// The bridges that a lane has to take, because the island's other lanes can't hold them.
+pub fn Bounds.needed(self, puzzle: Puzzle, island: Size, lane: Size) -> Int {
+  proved require island < puzzle.sites.size and puzzle.lanes_at[island].has(lane)
+  claim every bridges: List<Int> {
+    if @admits(puzzle, bridges) { result <= bridges[lane] }
+  }
+
+  share(puzzle, @most, island, lane)
+}
+
+// The bridges that a lane has room for, after those that the island already has in other lanes.
+fn Bounds.room(self, puzzle: Puzzle, island: Size, lane: Size) -> Int {
+  proved require island < puzzle.sites.size and puzzle.lanes_at[island].has(lane)
+  claim every bridges: List<Int> {
+    if @admits(puzzle, bridges) { bridges[lane] <= result }
+  }
+
+  share(puzzle, @fewest, island, lane)
+}
+
+pub fn Bounds.limit(edit self, lane: Size, count: Int) {
+  claim every bridges: List<Int> {
+    if (old self).allows(bridges) and bridges[lane] <= count { @allows(bridges) }
+  }
+
+  @most[lane] = min(@most[lane], count)
+}
+
+fn Bounds.limit_at(edit self, puzzle: Puzzle, island: Size) {
+  claim @follows_from(old self, puzzle)
+
+  for lane in puzzle.lanes_at[island] {
+    invariant @follows_from(old self, puzzle)
+
+    @limit(lane, @room(puzzle, island, lane))
+  }
+}
+
+// Draws bridges until the lane has `count`, which uses up room on the islands at its ends.
+pub fn Bounds.build(edit self, puzzle: Puzzle, lane: Size, count: Int) {
+  claim every bridges: List<Int> {
+    if (old self).admits(puzzle, bridges) and count <= bridges[lane] { @allows(bridges) }
+  }
+
+  @fewest[lane] = max(@fewest[lane], count)
+  @limit_at(puzzle, puzzle.lanes[lane].from)
+  @limit_at(puzzle, puzzle.lanes[lane].to)
+}
+
+// Closes every lane that crosses this one, if it has a bridge.
+pub fn Bounds.block_crossers(edit self, puzzle: Puzzle, lane: Size) {
+  claim @follows_from(old self, puzzle)
+
+  if @fewest[lane] <= 0 { return }
+  for crosser in puzzle.crossers[lane] {
+    invariant @follows_from(old self, puzzle)
+
+    @limit(crosser, 0)
+  }
+}

@@ -1,0 +1,80 @@
+// Solves a puzzle as a person would: by arguments, and never by guessing.
+import ./bounds { Bounds }
+import ./puzzle { Puzzle }
+
+// Each grade allows the arguments of those before it, and one more. Easy has only capacity.
+pub table Grade | uses_crossings: Bool {
+  easy          | false
+  medium        | true
+}
+
+// The lane has `count` bridges after this step.
+pub data Step { lane: Size, count: Int }
+
+// How far the solver got, and the steps that took it there.
+pub data Attempt { bounds: Bounds, steps: List<Step> }
+
+pub fn Attempt.is_finished(self) -> Bool { @bounds.fewest == @bounds.most }
+
+type Solver {
+  uses_crossings: Bool,
+  bounds: Bounds,
+  steps: List<Step> = [],
+  // The islands to look at again. It's a stack, so that each step tends to be near the last one.
+  pending: List<Size>,
+}
+
+fn Solver.revisit_ends(edit self, puzzle: Puzzle, lane: Size) {
+  @pending.push(puzzle.lanes[lane].from)
+  @pending.push(puzzle.lanes[lane].to)
+}
+
+fn Solver.build(edit self, puzzle: Puzzle, lane: Size, count: Int) {
+  claim every bridges: List<Int> {
+    if (old @bounds).admits(puzzle, bridges) and count <= bridges[lane] { @bounds.allows(bridges) }
+  }
+
+  if count > @bounds.most[lane] { panic("the solver was given a puzzle that has no solution") }
+  @steps.push(Step { lane, count })
+  @bounds.build(puzzle, lane, count)
+  if @uses_crossings {
+    @bounds.block_crossers(puzzle, lane)
+    for crosser in puzzle.crossers[lane] { @revisit_ends(puzzle, crosser) }
+  }
+
+  for end in [puzzle.lanes[lane].from, puzzle.lanes[lane].to] {
+    for nearby in puzzle.lanes_at[end] { @revisit_ends(puzzle, nearby) }
+  }
+}
+
+// Builds every bridge that an island needs, until there are none left.
+fn Solver.build_needed(edit self, puzzle: Puzzle) {
+  proved require @bounds.is_sound(puzzle)
+  claim @bounds.is_sound(puzzle)
+
+  while @pending.pop() is some(island) {
+    invariant @bounds.is_sound(puzzle)
+
+    for lane in puzzle.lanes_at[island] {
+      invariant @bounds.is_sound(puzzle)
+
+      needed = @bounds.needed(puzzle, island, lane)
+      if needed > @bounds.fewest[lane] { @build(puzzle, lane, needed) }
+    }
+  }
+}
+
+// Goes as far as the grade's arguments can. The puzzle has to have a solution, or several.
+pub fn solve(puzzle: Puzzle, grade: Grade) -> Attempt {
+  claim result.bounds.is_sound(puzzle)
+
+  var solver = Solver {
+    uses_crossings: grade.uses_crossings,
+    bounds: Bounds(puzzle),
+    pending: List.filled_by(puzzle.sites.size, island => Size(island)).reversed(),
+  }
+
+  solver.build_needed(puzzle)
+
+  Attempt { bounds: take solver.bounds, steps: take solver.steps }
+}

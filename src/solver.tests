@@ -1,0 +1,27 @@
+import ./diagrams { puzzle_of }
+
+test "capacity alone solves a chain, working along it" {
+  attempt = solve(puzzle_of("1.3.4.2"), :easy)
+  expect attempt.is_finished()
+  expect attempt.steps.map(step => (step.lane, step.count)) == [(0, 1), (1, 2), (2, 2)]
+}
+
+test "a puzzle with two solutions gets only the bridges that they share" {
+  attempt = solve(puzzle_of("3.3\n...\n3.3"), :medium)
+  expect not attempt.is_finished()
+  expect attempt.bounds.fewest == [1, 1, 1, 1] and attempt.bounds.most == [2, 2, 2, 2]
+}
+
+test "a blocked crossing gets past a stall" {
+  puzzle = puzzle_of("""
+    2.2..
+    .....
+    3...2
+    .....
+    ..1..
+    .....
+    3...3
+    """)
+  expect not solve(puzzle, :easy).is_finished()
+  expect solve(puzzle, :medium).is_finished()
+}
