@@ -1,15 +1,18 @@
 // Solves a puzzle as a person would: by arguments, and never by guessing.
 import ./bounds { Bounds }
+import ./cut_off { CutOff, simplest_cut_off }
 import ./puzzle { Puzzle }
 
 // Each grade allows the arguments of those before it, and one more. Easy has only capacity.
-pub table Grade | uses_crossings: Bool {
-  easy          | false
-  medium        | true
+pub table Grade | uses_crossings: Bool | uses_cut_offs: Bool {
+  easy          | false                | false
+  medium        | true                 | false
+  hard          | true                 | true
 }
 
-// The lane has `count` bridges after this step.
-pub data Step { lane: Size, count: Int }
+pub type Step =
+  | build(lane: Size, count: Int)  // The lane has `count` bridges after this step.
+  | rule_out(CutOff)
 
 // How far the solver got, and the steps that took it there.
 pub data Attempt { bounds: Bounds, steps: List<Step> }
@@ -35,7 +38,7 @@ fn Solver.build(edit self, puzzle: Puzzle, lane: Size, count: Int) {
   }
 
   if count > @bounds.most[lane] { panic("the solver was given a puzzle that has no solution") }
-  @steps.push(Step { lane, count })
+  @steps.push(:build(lane, count))
   @bounds.build(puzzle, lane, count)
   if @uses_crossings {
     @bounds.block_crossers(puzzle, lane)
@@ -64,17 +67,52 @@ fn Solver.build_needed(edit self, puzzle: Puzzle) {
   }
 }
 
+fn Solver.rule_out(edit self, puzzle: Puzzle, cut_off: CutOff) {
+  proved require @bounds.is_sound(puzzle) and cut_off.holds(puzzle, @bounds)
+  claim @bounds.is_sound(puzzle)
+
+  lane = cut_off.lane
+  @steps.push(:rule_out(cut_off))
+  if cut_off.supposed == @bounds.fewest[lane] {
+    @build(puzzle, lane, cut_off.supposed + 1)
+  } else if cut_off.supposed == @bounds.most[lane] {
+    @bounds.limit(lane, cut_off.supposed - 1)
+    @revisit_ends(puzzle, lane)
+  } else {
+    panic("an argument is only about a lane's fewest or most bridges")
+  }
+}
+
+// Only argues about cut-off groups when nothing else helps, and only in `cut_off_lanes`.
+fn run(puzzle: Puzzle, uses_crossings: Bool, cut_off_lanes: [Size]) -> Attempt {
+  claim result.bounds.is_sound(puzzle)
+
+  var solver = Solver {
+    uses_crossings,
+    bounds: Bounds(puzzle),
+    pending: indexes(puzzle.sites.size).reversed(),
+  }
+
+  loop {
+    invariant solver.bounds.is_sound(puzzle)
+
+    solver.build_needed(puzzle)
+    cut_off = simplest_cut_off(puzzle, solver.bounds, cut_off_lanes) else break
+    solver.rule_out(puzzle, cut_off)
+  }
+
+  Attempt { bounds: take solver.bounds, steps: take solver.steps }
+}
+
+fn indexes(count: Size) -> List<Size> { List.filled_by(count, index => Size(index)) }
+
 // Goes as far as the grade's arguments can. The puzzle has to have a solution, or several.
 pub fn solve(puzzle: Puzzle, grade: Grade) -> Attempt {
   claim result.bounds.is_sound(puzzle)
 
-  var solver = Solver {
-    uses_crossings: grade.uses_crossings,
-    bounds: Bounds(puzzle),
-    pending: List.filled_by(puzzle.sites.size, island => Size(island)).reversed(),
-  }
-
-  solver.build_needed(puzzle)
-
-  Attempt { bounds: take solver.bounds, steps: take solver.steps }
+  run(
+    puzzle,
+    grade.uses_crossings,
+    indexes(if grade.uses_cut_offs { puzzle.lanes.size } else { 0 }),
+  )
 }

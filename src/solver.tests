@@ -3,11 +3,11 @@ import ./diagrams { puzzle_of }
 test "capacity alone solves a chain, working along it" {
   attempt = solve(puzzle_of("1.3.4.2"), :easy)
   expect attempt.is_finished()
-  expect attempt.steps.map(step => (step.lane, step.count)) == [(0, 1), (1, 2), (2, 2)]
+  expect attempt.steps == [:build(0, 1), :build(1, 2), :build(2, 2)]
 }
 
 test "a puzzle with two solutions gets only the bridges that they share" {
-  attempt = solve(puzzle_of("3.3\n...\n3.3"), :medium)
+  attempt = solve(puzzle_of("3.3\n...\n3.3"), :hard)
   expect not attempt.is_finished()
   expect attempt.bounds.fewest == [1, 1, 1, 1] and attempt.bounds.most == [2, 2, 2, 2]
 }
@@ -24,4 +24,13 @@ test "a blocked crossing gets past a stall" {
     """)
   expect not solve(puzzle, :easy).is_finished()
   expect solve(puzzle, :medium).is_finished()
+}
+
+test "a cut-off group gets past a stall that crossings don't" {
+  puzzle = puzzle_of("1.1\n...\n2.2")
+  expect not solve(puzzle, :medium).is_finished()
+
+  attempt = solve(puzzle, :hard)
+  expect attempt.is_finished() and attempt.bounds.fewest == [0, 1, 1, 1]
+  expect attempt.steps.has(:rule_out(CutOff { lane: 0, supposed: 1, group: [0, 1] }))
 }
