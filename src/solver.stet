@@ -116,3 +116,27 @@ pub fn solve(puzzle: Puzzle, grade: Grade) -> Attempt {
     indexes(if grade.uses_cut_offs { puzzle.lanes.size } else { 0 }),
   )
 }
+
+// The lanes that the steps make a cut-off argument about.
+pub fn argued_lanes(steps: [Step]) -> List<Size> {
+  var lanes = List<Size>()
+  for step in steps {
+    if step is :rule_out(cut_off) { lanes.push_unique(cut_off.lane) }
+  }
+
+  lanes
+}
+
+// When the solver stalls it makes any cut-off argument that it can, and some lead nowhere. This
+// returns the steps of a finished attempt, reworked so that every lane that's argued about matters.
+pub fn without_detours(puzzle: Puzzle, finished: Attempt) -> List<Step> {
+  var steps = finished.steps
+  for lane in argued_lanes(finished.steps).reversed() {
+    lanes = argued_lanes(steps)
+    if not lanes.has(lane) { continue }
+    shorter = run(puzzle, uses_crossings: true, cut_off_lanes: lanes.filter(other => other != lane))
+    if shorter.is_finished() { steps = take shorter.steps }
+  }
+
+  steps
+}

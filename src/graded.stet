@@ -1,0 +1,38 @@
+// A puzzle that's fit to print. The pages take nothing else, so these claims cover all that's
+// printed, however it was made.
+import ./puzzle { Puzzle }
+import ./solution { follows_rules, is_solution }
+import ./solver { Grade, Step, solve, without_detours }
+
+pub type Graded {
+  pub readonly puzzle: Puzzle,
+  pub readonly grade: Grade,
+  pub readonly answer: List<Int>,  // The number of bridges in each lane.
+  pub readonly steps: List<Step>,  // A way to work the answer out.
+}
+  claim is_solution(@puzzle, @answer)
+  claim every other: List<Int> {
+    if is_solution(@puzzle, other) { other == @answer }
+  }
+  claim if @grade == :hard { stalls(@puzzle, :medium) }
+  claim if @grade != :easy { stalls(@puzzle, :easy) }
+
+fn stalls(puzzle: Puzzle, grade: Grade) -> Bool { not solve(puzzle, grade).is_finished() }
+
+fn lowest_possible_grade(puzzle: Puzzle) -> Grade {
+  if not stalls(puzzle, :easy) { return :easy }
+  if not stalls(puzzle, :medium) { return :medium }
+  :hard
+}
+
+// Returns none if the solver stalls even with all of its arguments, or ends with no solution.
+pub fn Graded.of(puzzle: Puzzle) -> Graded? {
+  claim if result is some(graded) { graded.puzzle == puzzle }
+
+  grade = lowest_possible_grade(puzzle)
+  attempt = solve(puzzle, grade)
+  answer = attempt.bounds.fewest
+  if not attempt.is_finished() or not follows_rules(puzzle, answer) { return none }
+
+  Graded { puzzle, grade, answer, steps: without_detours(puzzle, attempt) }
+}
