@@ -34,3 +34,25 @@ pub fn Span.crosses(self, other: Span) -> Bool {
 pub fn Span.is_clear(self, sites: [Point]) -> Bool {
   (@is_across() or @is_down()) and not sites.any(site => @passes_over(site))
 }
+
+pub fn Span.ends_at(self, point: Point) -> Bool { @from == point or @to == point }
+
+pub fn Span.other_end(self, end: Point) -> Point {
+  if @from == end { @to } else { @from }
+}
+
+// The span between two points of a row or a column, which may come in either order.
+pub fn Span.between(a: Point, b: Point) -> Span {
+  if (a.x, a.y) < (b.x, b.y) { Span { from: a, to: b } } else { Span { from: b, to: a } }
+}
+
+// The number of steps across and down from one point to the other.
+pub fn Point.distance(self, other: Point) -> Int { (@x - other.x).abs() + (@y - other.y).abs() }
+
+// The key names the columns A to Z, and its numbers would be too small to read on a larger map.
+pub type Side = Int where 7 <= it <= 26
+
+// The size of a map, in cells.
+pub data Sea { width: Side, height: Side }
+
+pub fn Sea.contains(self, point: Point) -> Bool { 0 <= point.x < @width and 0 <= point.y < @height }
