@@ -1,0 +1,122 @@
+// Makes a puzzle of a given grade, by growing a network and then adding or moving islands until the
+// solver is content. This only proposes puzzles: `Graded.of` decides whether one is right.
+import random { Rng }
+import ./geometry { Point, Sea }
+import ./graded { Graded }
+import ./network { Network, usual_island_count }
+import ./puzzle { Puzzle }
+import ./solver { Attempt, Grade, argued_lanes, solve, without_detours }
+
+// A network is replaced if this many tries for each island don't make it any better. Most puzzles
+// come from the first or second network.
+const tries_per_island = 40
+const max_networks = 1000
+
+// How far an added or moved island may be from where the trouble is, in each direction.
+const reach = 3
+
+// The key has room to explain this many cut-off arguments.
+pub const max_cut_offs = 10
+
+pub type NoPuzzleFound {}
+
+// What's wrong with a puzzle. The first field matters most.
+data Flaws {
+  open_lanes: Int,  // Lanes that are undecided when the solver stalls.
+  dullness: Int,    // How far it is from filling its map, and from deserving its grade.
+}
+
+Flaws is Ordered
+
+const flawless = Flaws { open_lanes: 0, dullness: 0 }
+
+// `trouble` has the islands around which a change is most likely to help.
+data Draft { network: Network, flaws: Flaws, trouble: List<Point> }
+
+fn bare_edges(sea: Sea, sites: [Point]) -> Int {
+  [0, sea.width - 1].count(x => not sites.any(site => site.x == x))
+    + [0, sea.height - 1].count(y => not sites.any(site => site.y == y))
+}
+
+// A grade's own argument should decide at least a third of the lanes, and not just a last corner.
+fn lanes_too_easy(puzzle: Puzzle, grade_below: Grade) -> Int {
+  max(puzzle.lanes.size.ceil_div(3) - solve(puzzle, grade_below).bounds.open_lanes().size, 0)
+}
+
+// A hard puzzle should need the cut-off argument in several places, and more on a larger map.
+fn cut_offs_amiss(sea: Sea, puzzle: Puzzle, finished: Attempt) -> Int {
+  steps = without_detours(puzzle, finished)
+  too_few = 2 + usual_island_count(sea) / 30 - argued_lanes(steps).size
+  too_many = steps.count(step => step is :rule_out(_)) - max_cut_offs
+
+  max(too_few, 0) + max(too_many, 0)
+}
+
+fn Draft.of(take network: Network, grade: Grade) -> Draft {
+  puzzle = network.puzzle()
+  attempt = solve(puzzle, grade)
+  open = attempt.bounds.open_lanes().map(lane => puzzle.lanes[lane].span(puzzle.sites))
+  if not open.is_empty() {
+    trouble = open.map(span => span.from) + open.map(span => span.to)
+    return Draft { network, flaws: Flaws { open_lanes: open.size, dullness: 0 }, trouble }
+  }
+
+  too_easy = match grade {
+    :easy => 0
+    :medium => lanes_too_easy(puzzle, :easy)
+    :hard => lanes_too_easy(puzzle, :medium) + cut_offs_amiss(network.sea, puzzle, attempt)
+  }
+
+  dullness = too_easy + bare_edges(network.sea, puzzle.sites)
+
+  Draft { network, flaws: Flaws { open_lanes: 0, dullness }, trouble: puzzle.sites }
+}
+
+// Adds an island near the trouble, or moves one of those that are in it. Most tries return none.
+fn Draft.changed(self, edit rng: Rng) -> Network? {
+  island = rng.choice(@trouble) else panic("a network has at least one island")
+  site = Point {
+    x: island.x + rng.between(-reach, reach),
+    y: island.y + rng.between(-reach, reach),
+  }
+
+  if site == island { return none }
+
+  is_crowded = @network.sites.size * 5 >= usual_island_count(@network.sea) * 6
+  if is_crowded or rng.chance(0.75) { return @network.with_island_moved(edit rng, island, site) }
+
+  var network = copy @network
+  if network.add_island(edit rng, site) { network } else { none }
+}
+
+// Keeps each change that does no harm, since a stall often takes more than one to clear.
+fn improve(edit rng: Rng, take network: Network, grade: Grade) -> Network? {
+  var draft = Draft.of(network, grade), fruitless = 0
+  patience = tries_per_island * draft.network.sites.size
+  while draft.flaws != flawless {
+    if fruitless == patience { return none }
+    fruitless += 1
+    next = Draft.of(draft.changed(edit rng) else continue, grade)
+    if next.flaws < draft.flaws { fruitless = 0 }
+    if next.flaws <= draft.flaws { draft = next }
+  }
+
+  take draft.network
+}
+
+// The same seed, size and grade always give the same puzzle.
+pub fn make(seed: Int, sea: Sea, grade: Grade) -> Graded {
+  claim if succeeds { result.grade == grade }
+
+  var rng = random.new(seed)
+  for _ in 0..max_networks {
+    grown = Network.grow(edit rng, sea)
+    network = improve(edit rng, grown, grade) else continue
+    graded =
+      Graded.of(network.puzzle()) else panic("the solver finished a network's puzzle wrongly")
+    if graded.grade != grade { panic("a flawless puzzle has the wrong grade") }
+    return graded
+  }
+
+  fail NoPuzzleFound {}
+}

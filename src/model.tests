@@ -1,0 +1,120 @@
+// A slow, plain version of the puzzle, written from the spec's words. It works on cells of the
+// grid, and calls none of the program's code.
+
+pub type Cell = (Int, Int)
+
+// Two islands that face each other, and the cells of sea between them.
+pub data Pair { a: Cell, b: Cell, between: List<Cell> }
+
+// `drawn` has the bridges so far for each pair, and `caps` has the most that it's allowed.
+pub data Paper { numbers: Map<Cell, Int>, pairs: List<Pair>, drawn: List<Int>, caps: List<Int> }
+
+pub fn Paper.new(numbers: Map<Cell, Int>) -> Paper {
+  var pairs = List<Pair>()
+  for (x, y), _ in numbers {
+    for (dx, dy) in [(1, 0), (0, 1)] {
+      line = List.filled_by(26, i => (x + dx * (i + 1), y + dy * (i + 1)))
+      at = line.find_where(cell => numbers.has(cell)) else continue
+      pairs.push(Pair { a: (x, y), b: line[at], between: copy line[..at] })
+    }
+  }
+
+  Paper { numbers, pairs, drawn: List.filled(pairs.size, 0), caps: List.filled(pairs.size, 2) }
+}
+
+pub fn Paper.pair(self, a: Cell, b: Cell) -> Size {
+  @pairs.find_where(pair => pair.a == a and pair.b == b) else panic("{a} doesn't face {b}")
+}
+
+fn Paper.pairs_at(self, island: Cell) -> List<Int> {
+  List.filled_by(@pairs.size, i => i).filter(i => @pairs[i].a == island or @pairs[i].b == island)
+}
+
+fn Paper.missing(self, island: Cell) -> Int {
+  (@numbers.get(island) else panic("no island")) - @pairs_at(island).sum(i => @drawn[i])
+}
+
+fn Paper.is_blocked(self, i: Int) -> Bool {
+  for j, other in @pairs {
+    if j != i and @drawn[j] > 0 and other.between.any(cell => @pairs[i].between.has(cell)) {
+      return true
+    }
+  }
+
+  false
+}
+
+// How many more bridges a pair could take.
+pub fn Paper.spare(self, i: Int, sees_crossings: Bool) -> Int {
+  if sees_crossings and @is_blocked(i) { return 0 }
+  min(@caps[i] - @drawn[i], min(@missing(@pairs[i].a), @missing(@pairs[i].b)))
+}
+
+// How many more bridges a pair has to take, because one of its islands can't put them elsewhere.
+pub fn Paper.forced(self, i: Int, sees_crossings: Bool) -> Int {
+  var most = 0
+  for island in [@pairs[i].a, @pairs[i].b] {
+    elsewhere = @pairs_at(island).filter(j => j != i).sum(j => @spare(j, sees_crossings))
+    most = max(most, @missing(island) - elsewhere)
+  }
+
+  most
+}
+
+// The islands that can be reached from one, along the pairs that `is_open` accepts.
+pub fn Paper.reached(self, start: Cell, is_open: fn(Int) -> Bool) -> Set<Cell> {
+  var reached = Set.of([start]), size = 0
+  while reached.size > size {
+    size = reached.size
+    for i, pair in @pairs {
+      if reached.has(pair.a) != reached.has(pair.b) and is_open(i) {
+        reached.extend([pair.a, pair.b])
+      }
+    }
+  }
+
+  reached
+}
+
+pub fn Paper.is_solved(self) -> Bool {
+  for i, count in @drawn {
+    if count > 2 or (count > 0 and @is_blocked(i)) { return false }
+  }
+
+  @numbers.all((island, _) => @missing(island) == 0)
+    and @reached(@pairs[0].a, i => @drawn[i] > 0).size == @numbers.size
+}
+
+// Whether drawing every forced bridge leaves the puzzle unsolved.
+pub fn Paper.stalls(self, sees_crossings: Bool) -> Bool {
+  var paper = copy self, total = -1
+  while paper.drawn.sum() > total {
+    total = paper.drawn.sum()
+    for i in 0..@pairs.size { paper.drawn[i] += paper.forced(i, sees_crossings) }
+  }
+
+  not paper.is_solved()
+}
+
+// Tries every count for each pair from `next` on.
+pub fn Paper.solutions(self, next: Int = 0) -> List<List<Int>> {
+  if next == @pairs.size {
+    return if @is_solved() { [@drawn] } else { [] }
+  }
+
+  var found = List<List<Int>>()
+  for count in 0..=@spare(next, true) {
+    var paper = copy self
+    paper.drawn[next] = count
+    paper.caps[next] = count
+    if paper.forced(next, true) == 0 { found.append(paper.solutions(next + 1)) }
+  }
+
+  found
+}
+
+test "the model counts solutions" {
+  corners: List<Cell> = [(0, 0), (2, 0), (0, 2), (2, 2)]
+  counts = [1, 2, 3, 4, 5].map(n => Paper(Map.of(corners, cell => (cell, n))).solutions().size)
+  expect counts == [0, 1, 2, 1, 0]
+}
