@@ -4,10 +4,10 @@ import ./cut_off { CutOff, simplest_cut_off }
 import ./puzzle { Puzzle }
 
 // Each grade allows the arguments of those before it, and one more. Easy has only capacity.
-pub table Grade | uses_crossings: Bool | uses_cut_offs: Bool {
-  easy          | false                | false
-  medium        | true                 | false
-  hard          | true                 | true
+pub table Grade | label: Str | uses_crossings: Bool | uses_cut_offs: Bool {
+  easy          | "Easy"     | false                | false
+  medium        | "Medium"   | true                 | false
+  hard          | "Hard"     | true                 | true
 }
 
 pub type Step =

@@ -1,0 +1,33 @@
+// Reads a page's SVG back, so that tests judge what's printed.
+import ./model { Cell }
+
+pub fn between(text: Str, before: Str, after: Str) -> Str {
+  (_, some(rest)) = text.cut_text(before) else panic("no {before} in {text}")
+  rest.cut_text(after).0
+}
+
+pub fn int(text: Str) -> Int { text.to_int() else panic("{text} isn't a number") }
+
+// The page has each thing on a line of its own.
+pub fn elements(svg: Str, class: Str) -> List<Text> {
+  marks = ["class=\"{class}\"", "class='{class}'"]
+  svg.lines().filter(line => marks.any(mark => line.contains(mark))).map(line => "{line}")
+}
+
+// In the map's units.
+pub fn position(element: Str) -> (Int, Int) {
+  numbers = between(element, "translate(", ")").split(' ').map(word => int(word))
+  (numbers[0], numbers[1])
+}
+
+pub fn printed_number(element: Str) -> Int {
+  int(between(between(element, "<text", "<"), ">", "<"))
+}
+
+pub fn printed_islands(svg: Str) -> Map<Cell, Int> {
+  Map.of(elements(svg, "island"), island => {
+    (x, y) = position(island)
+    expect x % 100 == 0 and y % 100 == 0
+    ((x / 100, y / 100), printed_number(island))
+  })
+}
