@@ -1,7 +1,8 @@
-// The command, which reads its options, makes a puzzle, and prints or saves its page.
+// The command, which reads its options, makes a puzzle, and prints or saves its pages.
 import cli
 import io
 import ./geometry { Sea, Side }
+import ./key
 import ./maker
 import ./page { Heading }
 import ./solver { Grade }
@@ -14,29 +15,40 @@ data Options {
   seed: Size?,              // the puzzle's number, which is random if it's left out
   title: Text = "Bridges",  // the page's heading
   out: cli.File?,           // save the puzzle here, and don't print it
+  key: cli.File?,           // save the solution here, with its bridges numbered
 }
 
 Options is cli.Cli {
-  grade as "-g --grade", seed as "-s --seed", out as "-o --out"
+  grade as "-g --grade", seed as "-s --seed", out as "-o --out", key as "-k --key"
 }
 
 // A random seed is kept short, since it's printed as the puzzle's number.
 const random_seeds = 1_000_000
 
-fn main() -> u8 {
-  options = cli.read<Options>("bridges") catch e { return cli.report(e) }
+fn run(options: Options) -> u8 {
+  out = options.out?.path()
+  key_out = options.key?.path()
+
+  // Unlike `is_same_file`, `is_within` also compares files that don't exist yet.
+  if out is some(first) and key_out is some(second) and io.is_within(first, second) {
+    return cli.report(cli.invalid("bridges", "--key would overwrite --out"))
+  }
+
   sea = Sea { width: options.width, height: options.height }
   heading = Heading { title: options.title, seed: options.seed else Random.below(random_seeds) }
   graded = maker.make(heading.seed, sea, options.grade) catch _ {
     return io.report(1, "bridges: no puzzle was found with seed {heading.seed}, so try another")
   }
 
-  io.save_or_print(
-    options.out?.path(),
-    add => add(page.puzzle_page(heading, sea, graded)),
-  ) catch e {
-    return io.report(1, "bridges: {e}")
+  io.save_or_print(out, add => add(page.puzzle_page(heading, sea, graded)))
+  if key_out is not none {
+    io.save_or_print(key_out, add => add(key.key_page(heading, sea, graded)))
   }
 
   0
+}
+
+fn main() -> u8 {
+  options = cli.read<Options>("bridges") catch e { return cli.report(e) }
+  run(options) catch e { io.report(1, "bridges: {e}") }
 }

@@ -1,7 +1,7 @@
 // These tests run the real main on a simulated machine.
 import server/scenarios { CommandResult, read_file, run_command }
 import ./model { Paper }
-import ./reading { between, printed_islands }
+import ./reading { between, elements, printed_islands }
 
 fn with_tool(scene: fn()) { scenarios.run(main, autostart: false, scene) }
 
@@ -39,6 +39,25 @@ test "--out saves what would have been printed" with scenarios {
   })
 }
 
+test "--key saves the key of the same puzzle, even if its seed is random" with scenarios {
+  with_tool(() => {
+    puzzle = printed("--key key.svg")
+    key_svg = read_file("key.svg") else panic("the key wasn't saved")
+    expect printed_islands(key_svg) == printed_islands(puzzle)
+    expect between(key_svg, "No. ", " ") == between(puzzle, "No. ", " ")
+    expect elements(puzzle, "bridge").is_empty() and not elements(key_svg, "bridge").is_empty()
+  })
+}
+
+test "the key can't overwrite the puzzle" with scenarios {
+  name = each("page.svg", "./page.svg")
+  with_tool(() => {
+    result = run_command("--out page.svg --key {name}")
+    expect result.exit_code == 2 and result.stderr.contains("--key would overwrite --out")
+    expect read_file("page.svg") is none
+  })
+}
+
 test "a title can't add markup" with scenarios {
   with_tool(() => {
     expect printed("--title 'Fish & <b>Ships'").contains(">Fish &amp; &lt;b&gt;Ships</text>")
@@ -55,8 +74,9 @@ test "a wrong option exits with 2, and prints no page" with scenarios {
 }
 
 test "a page that can't be saved exits with 1" with scenarios {
+  option = each("--out", "--key")
   with_tool(() => {
-    result = run_command("--out missing/puzzle.svg")
+    result = run_command("{option} missing/page.svg")
     expect result.exit_code == 1 and result.stderr.contains("no such file or folder")
   })
 }

@@ -1,0 +1,76 @@
+// The key's page: the solution, with its bridges numbered in the order that the solver built them.
+import markup
+import ./geometry { Point, Sea, Span }
+import ./graded { Graded }
+import ./page { Heading, cell, ink }
+
+const badge_color = "#1f7396"
+
+// For each lane, the numbers of the steps that built in it. A double bridge has two numbers if its
+// second bridge can't be worked out until later.
+fn step_numbers(graded: Graded) -> List<List<Int>> {
+  var numbers = List.filled(graded.puzzle.lanes.size, List<Int>()), built = 0
+  for step in graded.steps {
+    if step is :build(lane, _) {
+      built += 1
+      numbers[lane].push(built)
+    }
+  }
+
+  numbers
+}
+
+fn bridges(span: Span, count: Int) -> Html {
+  var html: Html = ""
+  for index in 0..count {
+    offset = 22 * index - 11 * (count - 1)
+    (dx, dy) = if span.is_across() { (0, offset) } else { (offset, 0) }
+    html.add("""
+      <line class="bridge" x1="{span.from.x * cell + dx}" y1="{span.from.y * cell + dy}" x2="{span.to.x * cell + dx}" y2="{span.to.y * cell + dy}" stroke="{ink}" stroke-width="7"/>
+
+      """)
+  }
+
+  html
+}
+
+// The badges sit halfway along the bridge, one above the other if there are two. They take up less
+// than a cell, so they can't cover an island or another bridge.
+fn badges(span: Span, numbers: [Int]) -> Html {
+  var html: Html = ""
+  for index, number in numbers {
+    x = (span.from.x + span.to.x) * cell / 2
+    y = (span.from.y + span.to.y) * cell / 2 + 42 * index - 21 * (numbers.size - 1)
+    width = max(40, 14 + 18 * "{number}".size)
+    html.add("""
+      <g class="badge" transform="translate({x} {y})"><rect x="{-width / 2}" y="-20" width="{width}" height="40" rx="20" fill="{badge_color}"/><text y="11" font-size="31" font-weight="bold" fill="#fff">{number}</text></g>
+
+      """)
+  }
+
+  html
+}
+
+const legend =
+  "Build the bridges in this order. Where a double bridge has two numbers, build one at each."
+
+pub fn key_page(heading: Heading, sea: Sea, graded: Graded) -> Text {
+  puzzle = graded.puzzle
+  numbers = step_numbers(graded)
+  var map: Html = ""
+  for index, lane in puzzle.lanes {
+    span = lane.span(puzzle.sites)
+    map.add(bridges(span, graded.answer[index]))
+    map.add(badges(span, numbers[index]))
+  }
+
+  map.add(page.islands(puzzle))
+
+  page.sheet(
+    heading,
+    "Key · {graded.grade.label}",
+    sea,
+    map,
+    page.footer("Solution", [legend], 3.4),
+  )
+}
