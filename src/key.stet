@@ -2,9 +2,11 @@
 import markup
 import ./geometry { Point, Sea, Span }
 import ./graded { Graded }
+import ./notes { Note, column_name, notes_for }
 import ./page { Heading, cell, ink }
 
 const badge_color = "#1f7396"
+const noted_badge_color = "#c2410c"
 
 // For each lane, the numbers of the steps that built in it. A double bridge has two numbers if its
 // second bridge can't be worked out until later.
@@ -36,19 +38,34 @@ fn bridges(span: Span, count: Int) -> Html {
 
 // The badges sit halfway along the bridge, one above the other if there are two. They take up less
 // than a cell, so they can't cover an island or another bridge.
-fn badges(span: Span, numbers: [Int]) -> Html {
+fn badges(span: Span, numbers: [Int], notes: [Note]) -> Html {
   var html: Html = ""
   for index, number in numbers {
     x = (span.from.x + span.to.x) * cell / 2
     y = (span.from.y + span.to.y) * cell / 2 + 42 * index - 21 * (numbers.size - 1)
     width = max(40, 14 + 18 * "{number}".size)
+    color = if notes.any(note => note.before == number) { noted_badge_color } else { badge_color }
     html.add("""
-      <g class="badge" transform="translate({x} {y})"><rect x="{-width / 2}" y="-20" width="{width}" height="40" rx="20" fill="{badge_color}"/><text y="11" font-size="31" font-weight="bold" fill="#fff">{number}</text></g>
+      <g class="badge" transform="translate({x} {y})"><rect x="{-width / 2}" y="-20" width="{width}" height="40" rx="20" fill="{color}"/><text y="11" font-size="31" font-weight="bold" fill="#fff">{number}</text></g>
 
       """)
   }
 
   html
+}
+
+// The letters and numbers along the map's edges, by which the notes name islands.
+fn coordinates(sea: Sea) -> Html {
+  var labels: Html = ""
+  for x in 0..sea.width {
+    labels.add("<text x='{x * cell}' y='-48'>{column_name(x)}</text>")
+  }
+
+  for y in 0..sea.height {
+    labels.add("<text x='-60' y='{y * cell + 10}'>{y + 1}</text>")
+  }
+
+  "<g font-size='28' fill='{noted_badge_color}'>{labels}</g>\n"
 }
 
 const legend =
@@ -57,20 +74,18 @@ const legend =
 pub fn key_page(heading: Heading, sea: Sea, graded: Graded) -> Text {
   puzzle = graded.puzzle
   numbers = step_numbers(graded)
-  var map: Html = ""
+  notes = notes_for(graded)
+  var map: Html = if notes.is_empty() { "" } else { coordinates(sea) }
   for index, lane in puzzle.lanes {
     span = lane.span(puzzle.sites)
     map.add(bridges(span, graded.answer[index]))
-    map.add(badges(span, numbers[index]))
+    map.add(badges(span, numbers[index], notes))
   }
 
   map.add(page.islands(puzzle))
 
-  page.sheet(
-    heading,
-    "Key · {graded.grade.label}",
-    sea,
-    map,
-    page.footer("Solution", [legend], 3.4),
-  )
+  var lines: List<Text> = [legend]
+  for note in notes { lines.push("Before {note.before}: {note.text}.") }
+
+  page.sheet(heading, "Key · {graded.grade.label}", sea, map, page.footer("Solution", lines, 3.1))
 }

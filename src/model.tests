@@ -26,7 +26,7 @@ pub fn Paper.pair(self, a: Cell, b: Cell) -> Size {
   @pairs.find_where(pair => pair.a == a and pair.b == b) else panic("{a} doesn't face {b}")
 }
 
-fn Paper.pairs_at(self, island: Cell) -> List<Int> {
+pub fn Paper.pairs_at(self, island: Cell) -> List<Int> {
   List.filled_by(@pairs.size, i => i).filter(i => @pairs[i].a == island or @pairs[i].b == island)
 }
 
@@ -50,15 +50,14 @@ pub fn Paper.spare(self, i: Int, sees_crossings: Bool) -> Int {
   min(@caps[i] - @drawn[i], min(@missing(@pairs[i].a), @missing(@pairs[i].b)))
 }
 
-// How many more bridges a pair has to take, because one of its islands can't put them elsewhere.
-pub fn Paper.forced(self, i: Int, sees_crossings: Bool) -> Int {
-  var most = 0
-  for island in [@pairs[i].a, @pairs[i].b] {
-    elsewhere = @pairs_at(island).filter(j => j != i).sum(j => @spare(j, sees_crossings))
-    most = max(most, @missing(island) - elsewhere)
-  }
+// How many more bridges a pair has to take, because this island of it can't put them elsewhere.
+pub fn Paper.forced_by(self, island: Cell, i: Int, sees_crossings: Bool) -> Int {
+  elsewhere = @pairs_at(island).filter(j => j != i).sum(j => @spare(j, sees_crossings))
+  max(@missing(island) - elsewhere, 0)
+}
 
-  most
+pub fn Paper.forced(self, i: Int, sees_crossings: Bool) -> Int {
+  max(@forced_by(@pairs[i].a, i, sees_crossings), @forced_by(@pairs[i].b, i, sees_crossings))
 }
 
 // The islands that can be reached from one, along the pairs that `is_open` accepts.
