@@ -23,7 +23,7 @@ pub type NoPuzzleFound {}
 // What's wrong with a puzzle. The first field matters most.
 data Flaws {
   open_lanes: Int,  // Lanes that are undecided when the solver stalls.
-  dullness: Int,    // How far it is from filling its map, and from deserving its grade.
+  dullness: Int,    // How far it is from deserving its grade.
 }
 
 Flaws is Ordered
@@ -33,9 +33,9 @@ const flawless = Flaws { open_lanes: 0, dullness: 0 }
 // `trouble` has the islands around which a change is most likely to help.
 data Draft { network: Network, flaws: Flaws, trouble: List<Point> }
 
-fn bare_edges(sea: Sea, sites: [Point]) -> Int {
-  [0, sea.width - 1].count(x => not sites.any(site => site.x == x))
-    + [0, sea.height - 1].count(y => not sites.any(site => site.y == y))
+fn reaches_every_edge(network: Network) -> Bool {
+  [0, network.sea.width - 1].all(x => network.sites.any(site => site.x == x))
+    and [0, network.sea.height - 1].all(y => network.sites.any(site => site.y == y))
 }
 
 // A grade's own argument should decide at least a third of the lanes, and not just a last corner.
@@ -61,13 +61,11 @@ fn Draft.of(take network: Network, grade: Grade) -> Draft {
     return Draft { network, flaws: Flaws { open_lanes: open.size, dullness: 0 }, trouble }
   }
 
-  too_easy = match grade {
+  dullness = match grade {
     :easy => 0
     :medium => lanes_too_easy(puzzle, :easy)
     :hard => lanes_too_easy(puzzle, :medium) + cut_offs_amiss(network.sea, puzzle, attempt)
   }
-
-  dullness = too_easy + bare_edges(network.sea, puzzle.sites)
 
   Draft { network, flaws: Flaws { open_lanes: 0, dullness }, trouble: puzzle.sites }
 }
@@ -96,7 +94,9 @@ fn improve(edit rng: Rng, take network: Network, grade: Grade) -> Network? {
   while draft.flaws != flawless {
     if fruitless == patience { return none }
     fruitless += 1
-    next = Draft.of(draft.changed(edit rng) else continue, grade)
+    changed = draft.changed(edit rng) else continue
+    if not reaches_every_edge(changed) { continue }
+    next = Draft.of(changed, grade)
     if next.flaws < draft.flaws { fruitless = 0 }
     if next.flaws <= draft.flaws { draft = next }
   }
@@ -111,6 +111,7 @@ pub fn make(seed: Int, sea: Sea, grade: Grade) -> Graded {
   var rng = random.new(seed)
   for _ in 0..max_networks {
     grown = Network.grow(edit rng, sea)
+    if not reaches_every_edge(grown) { continue }  // Changes seldom fill a bare edge.
     network = improve(edit rng, grown, grade) else continue
     graded =
       Graded.of(network.puzzle()) else panic("the solver finished a network's puzzle wrongly")
