@@ -128,7 +128,8 @@ test "each numbered bridge is forced by those before it, and together they solve
   expect_workable(key_for(seed, Sea { width, height }, grade), grade)
 }
 
-test "the key of a hard puzzle on the largest map can be followed too" {
+test "a key on the largest map can be followed too" {
   set_time_limit(120s)
-  expect_workable(key_for(2, Sea { width: 26, height: 26 }, :hard), :hard)
+  grade = each(Grade.all)
+  expect_workable(key_for(2, Sea { width: 26, height: 26 }, grade), grade)
 }

@@ -5,8 +5,19 @@ set -eu
 for grade in easy medium hard; do
   for size in "7 7" "7 26" "26 7" "26 26"; do
     set -- $size
-    "$PROGRAM" --grade $grade --width "$1" --height "$2" --seed 1 --out puzzle.svg
-    grep -qi "$grade · No. 1 · $1 × $2" puzzle.svg
-    test "$(tail -n 1 puzzle.svg)" = "</svg>"
+    "$PROGRAM" --grade $grade --width "$1" --height "$2" --seed 1 --out puzzle.svg --key key.svg
+    for page in puzzle.svg key.svg; do
+      grep -qi "$grade · No. 1 · $1 × $2" $page
+      test "$(tail -n 1 $page)" = "</svg>"
+    done
+    # Each bridge has two ends, so the islands' numbers add up to twice the lines in the key.
+    ends=$(sed -n 's/.*class="island".*>\([1-8]\)<.*/\1/p' puzzle.svg | awk '{ n += $1 } END { print n }')
+    test "$ends" -eq $((2 * $(grep -c 'class="bridge"' key.svg)))
   done
 done
+
+# Two spellings of one file that doesn't exist yet.
+code=0
+"$PROGRAM" --out same.svg --key "$PWD/same.svg" 2> err || code=$?
+test $code -eq 2
+test ! -e same.svg
