@@ -40,11 +40,7 @@ pub fn Bounds.new(puzzle: Puzzle) -> Bounds {
     most: List.filled(puzzle.lanes.size, max_per_lane),
   }
 
-  for island in 0..puzzle.sites.size {
-    invariant bounds.is_sound(puzzle)
-
-    bounds.limit_at(puzzle, island)
-  }
+  for island in 0..puzzle.sites.size { bounds.limit_at(puzzle, island) }
 
   bounds
 }
@@ -98,11 +94,7 @@ pub fn Bounds.limit(edit self, lane: Size, count: Int) {
 fn Bounds.limit_at(edit self, puzzle: Puzzle, island: Size) {
   claim @follows_from(old self, puzzle)
 
-  for lane in puzzle.lanes_at[island] {
-    invariant @follows_from(old self, puzzle)
-
-    @limit(lane, @room(puzzle, island, lane))
-  }
+  for lane in puzzle.lanes_at[island] { @limit(lane, @room(puzzle, island, lane)) }
 }
 
 // Draws bridges until the lane has `count`, which uses up room on the islands at its ends.
@@ -121,9 +113,5 @@ pub fn Bounds.block_crossers(edit self, puzzle: Puzzle, lane: Size) {
   claim @follows_from(old self, puzzle)
 
   if @fewest[lane] <= 0 { return }
-  for crosser in puzzle.crossers[lane] {
-    invariant @follows_from(old self, puzzle)
-
-    @limit(crosser, 0)
-  }
+  for crosser in puzzle.crossers[lane] { @limit(crosser, 0) }
 }

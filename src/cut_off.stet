@@ -36,8 +36,6 @@ fn build_needed_at(edit bounds: Bounds, puzzle: Puzzle, island: Size) {
   claim bounds.follows_from(old bounds, puzzle)
 
   for lane in puzzle.lanes_at[island] {
-    invariant bounds.follows_from(old bounds, puzzle)
-
     needed = bounds.needed(puzzle, island, lane)
     if needed > bounds.fewest[lane] { bounds.build(puzzle, lane, needed) }
   }
@@ -73,12 +71,8 @@ pub fn simplest_cut_off(puzzle: Puzzle, bounds: Bounds, lanes: [Size]) -> CutOff
 
   var simplest: CutOff? = none
   for lane in lanes {
-    invariant if simplest is some(best) { best.holds(puzzle, bounds) }
-
     if not bounds.is_open(lane) { continue }
     for supposed in [bounds.most[lane], bounds.fewest[lane]] {
-      invariant if simplest is some(best) { best.holds(puzzle, bounds) }
-
       found = test_count(puzzle, bounds, lane, supposed) else continue
       if found.group.size <= 2 { return found }  // A pair is simple enough to stop looking.
       if simplest is some(best) and best.group.size <= found.group.size { continue }

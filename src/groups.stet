@@ -32,11 +32,7 @@ fn group_around(puzzle: Puzzle, bridges: [Int], start: Size) -> List<Bool> {
   var group = List.filled(puzzle.sites.size, false), pending: List<Size> = [start]
   group[start] = true
   while pending.pop() is some(island) {
-    invariant group.size == puzzle.sites.size and group[start]
     invariant every member in pending { member < group.size and group[member] }
-    invariant every other: List<Bool> {
-      if is_sealed(puzzle, bridges, other) { are_on_one_side(group, other, start) }
-    }
 
     // A bridge can only lead out of the group from an island that hasn't been visited yet.
     invariant every index, lane in puzzle.lanes {

@@ -63,12 +63,8 @@ fn find_lanes(sites: [Point]) -> List<Lane> {
   var lanes = List<Lane>()
   for from in 0..sites.size {
     invariant has_no_repeats(lanes)
-    invariant every found: Lane {
-      lanes.has(found) == (is_lane(sites, found) and found.from < from)
-    }
 
     for to in 0..sites.size {
-      invariant has_no_repeats(lanes)
       invariant every found: Lane {
         lanes.has(found)
           == (is_lane(sites, found)

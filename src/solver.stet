@@ -59,8 +59,6 @@ fn Solver.build_needed(edit self, puzzle: Puzzle) {
     invariant @bounds.is_sound(puzzle)
 
     for lane in puzzle.lanes_at[island] {
-      invariant @bounds.is_sound(puzzle)
-
       needed = @bounds.needed(puzzle, island, lane)
       if needed > @bounds.fewest[lane] { @build(puzzle, lane, needed) }
     }
@@ -94,6 +92,7 @@ fn run(puzzle: Puzzle, uses_crossings: Bool, cut_off_lanes: [Size]) -> Attempt {
   }
 
   loop {
+    // No step rules out a solution, so if the bounds close in on one, there's no other.
     invariant solver.bounds.is_sound(puzzle)
 
     solver.build_needed(puzzle)
