@@ -15,3 +15,18 @@
 4. There is only one solution, and it's the one in the key.
 5. A puzzle is called hard only if the solver stalls without the argument about cut-off groups.
 6. I can follow the key's numbers in order and never have to guess.
+
+## Other rules
+- No two islands are in cells that share a side, so every bridge is long enough to see.
+- There is an island on each of the map's four edges, and about one for every four or five cells.
+- Without its grade's own argument, at least a third of a medium or hard puzzle's possible routes
+  stay undecided.
+- A hard puzzle's key argues about cut-off groups on at least two routes, rising to six on the
+  largest map. It has ten notes at most, so that they fit on the page.
+- A cut-off argument supposes a count for one route, and looks no further than the bridges that this
+  forces at that route's two islands. A note names up to six islands, and counts a larger group.
+- A double bridge has one number in the key if both bridges are found at once, and otherwise two.
+- A long title is set smaller, and never cut short.
+- `--out` and `--key` replace existing files, and are refused if they name the same one. The puzzle
+  is written first, and stays if the key then can't be saved.
+- A seed's puzzle may change when the program does, so keep the files of a puzzle that's gone to print.

@@ -1,5 +1,5 @@
-// A puzzle that's fit to print. The pages take nothing else, so these claims cover all that's
-// printed, however it was made.
+// A puzzle that's fit to print. The pages take nothing else, so these claims hold for every
+// puzzle that reaches them, however it was made.
 import ./puzzle { Puzzle }
 import ./solution { follows_rules, is_solution }
 import ./solver { Grade, Step, solve, without_detours }
@@ -25,7 +25,8 @@ fn lowest_possible_grade(puzzle: Puzzle) -> Grade {
   :hard
 }
 
-// Returns none if the solver stalls even with all of its arguments, or ends with no solution.
+// Returns none if the solver stalls even with all of its arguments, or ends with no solution. As
+// with `solve`, numbers that contradict each other can cause a panic.
 pub fn Graded.of(puzzle: Puzzle) -> Graded? {
   claim if result is some(graded) { graded.puzzle == puzzle }
 

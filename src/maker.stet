@@ -16,7 +16,7 @@ const max_networks = 1000
 const reach = 3
 
 // The key has room to explain this many cut-off arguments.
-pub const max_cut_offs = 10
+const max_cut_offs = 10
 
 pub type NoPuzzleFound {}
 
