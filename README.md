@@ -34,14 +34,16 @@ adds or moves islands and tries again. A puzzle gets the lowest grade whose argu
 ## What's proved, and what isn't
 **Proved,** for every puzzle that's handed to the drawing code (src/graded.stet):
 - It has no solution but the key's, since none of the solver's arguments can rule out a solution.
-- It has the grade that was asked for. It's hard only if the solver stalls without cut-off groups,
-  and medium or hard only if the solver stalls on capacity alone.
+- It's called hard only if the solver stalls without cut-off groups, and medium or hard only if the
+  solver stalls on capacity alone.
 
 **Checked on every run,** by a check that's proved to match the rules (src/solution.stet): the
 solution's bridges are single or double, run straight, never cross or pass over an island, give each
-island exactly its number, and connect every island.
+island exactly its number, and connect every island. Each run also checks that the grade is the one
+that was asked for.
 
 **Only tested,** mostly against a plain model that shares no code with the program:
+- The definitions of "straight" and "passes over" that the proofs rest on (src/geometry.stet).
 - The pages show the puzzle and the solution that they were given.
 - The key's order can be followed, and its notes are true. The tests play it from the SVG.
 - A stall is real: the solver misses nothing that capacity or crossings would give.
