@@ -27,6 +27,8 @@
   forces at that route's two islands. A note names up to six islands, and counts a larger group.
 - A double bridge has one number in the key if both bridges are found at once, and otherwise two.
 - A long title is set smaller, and never cut short.
-- `--out` and `--key` replace existing files, and are refused if they name the same one. The puzzle
-  is written first, and stays if the key then can't be saved.
+- `--out` and `--key` replace existing files, and are refused if they name the same one, even
+  through a link. So is a `--key` that names the file that the puzzle is printed to.
+- The puzzle is written first, and stays if the key then can't be saved, or if the two names only
+  then turn out to be one file, as on a disk that ignores case.
 - A seed's puzzle may change when the program does, so keep the files of a puzzle that's gone to print.

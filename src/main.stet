@@ -1,5 +1,6 @@
 // The command, which reads its options, makes a puzzle, and prints or saves its pages.
 import cli
+import file_details { resolve_link }
 import io
 import ./geometry { Sea, Side }
 import ./key
@@ -25,14 +26,32 @@ Options is cli.Cli {
 // A random seed is kept short, since it's printed as the puzzle's number.
 const random_seeds = 1_000_000
 
+// Whether saving the key would replace the puzzle, which is printed if there's no `out`.
+fn would_overwrite(key_out: Path, out: Path?) -> Bool {
+  existing = io.stat(key_out)
+  saved = out else return existing?.kind == :file and io.is_same_file(key_out, "/dev/stdout")
+  if existing is not none { return io.is_same_file(key_out, saved) }
+
+  // Unlike `is_same_file`, `is_within` also compares files that don't exist yet. But it doesn't
+  // follow a link to such a file, and a save does.
+  io.stat(saved) is none and io.is_within(resolve_link(saved), resolve_link(key_out))
+}
+
+fn refuse_key(out: Path?) -> u8 {
+  cli.report(
+    if out is none {
+      cli.invalid("bridges", "--key would overwrite the printed puzzle")
+    } else {
+      cli.invalid("bridges", "--key would overwrite --out")
+    }
+  )
+}
+
 fn run(options: Options) -> u8 {
   out = options.out?.path()
   key_out = options.key?.path()
 
-  // Unlike `is_same_file`, `is_within` also compares files that don't exist yet.
-  if out is some(first) and key_out is some(second) and io.is_within(first, second) {
-    return cli.report(cli.invalid("bridges", "--key would overwrite --out"))
-  }
+  if key_out is some(path) and would_overwrite(path, out) { return refuse_key(out) }
 
   sea = Sea { width: options.width, height: options.height }
   heading = Heading { title: options.title, seed: options.seed else Random.below(random_seeds) }
@@ -41,7 +60,9 @@ fn run(options: Options) -> u8 {
   }
 
   io.save_or_print(out, add => add(page.puzzle_page(heading, sea, graded)))
-  if key_out is not none {
+  if key_out is some(path) {
+    // Where the disk ignores case, two names are only seen to be one file once it exists.
+    if would_overwrite(path, out) { return refuse_key(out) }
     io.save_or_print(key_out, add => add(key.key_page(heading, sea, graded)))
   }
 

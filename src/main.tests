@@ -1,5 +1,5 @@
 // These tests run the real main on a simulated machine.
-import server/scenarios { CommandResult, read_file, run_command }
+import server/scenarios { CommandResult, main_host, read_file, run_command, write_file }
 import ./model { Paper }
 import ./reading { between, elements, printed_islands }
 
@@ -55,6 +55,31 @@ test "the key can't overwrite the puzzle" with scenarios {
     result = run_command("--out page.svg --key {name}")
     expect result.exit_code == 2 and result.stderr.contains("--key would overwrite --out")
     expect read_file("page.svg") is none
+  })
+}
+
+test "the key can't overwrite the puzzle on a disk that ignores case" with scenarios {
+  with_tool(() => {
+    main_host().edit_disk(disk => disk.ignores_case = true)
+    result = run_command("-s 1 --out page.svg --key PAGE.svg")
+    expect result.exit_code == 2 and result.stderr.contains("--key would overwrite --out")
+    expect read_file("page.svg") == printed("-s 1")
+  })
+}
+
+test "both pages replace the files that were there" with scenarios {
+  with_tool(() => {
+    for name in ["puzzle.svg", "key.svg"] { write_file(name, "last month's") }
+    expect run_command("-s 1 --out puzzle.svg --key key.svg") == CommandResult {}
+    expect read_file("puzzle.svg") == printed("-s 1 --key fresh.svg")
+    expect read_file("key.svg") == read_file("fresh.svg")
+  })
+}
+
+test "the puzzle stays if the key can't be saved" with scenarios {
+  with_tool(() => {
+    expect run_command("-s 1 --out puzzle.svg --key missing/key.svg").exit_code == 1
+    expect read_file("puzzle.svg") == printed("-s 1")
   })
 }
 

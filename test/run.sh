@@ -15,9 +15,3 @@ for grade in easy medium hard; do
     test "$ends" -eq $((2 * $(grep -c 'class="bridge"' key.svg)))
   done
 done
-
-# Two spellings of one file that doesn't exist yet.
-code=0
-"$PROGRAM" --out same.svg --key "$PWD/same.svg" 2> err || code=$?
-test $code -eq 2
-test ! -e same.svg

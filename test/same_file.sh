@@ -1,0 +1,53 @@
+#!/bin/sh
+# Tries the ways to give the built program, $PROGRAM, one file for both of its pages.
+set -eu
+
+refused() {
+  code=0
+  "$PROGRAM" --seed 1 "$@" 2> err || code=$?
+  test $code -eq 2
+  grep -q -e "--key would overwrite" err
+}
+
+# Two spellings of one file that doesn't exist yet.
+refused --out same.svg --key "$PWD/same.svg"
+test ! -e same.svg
+
+# Links to a file that doesn't exist yet.
+mkdir folder
+ln -s y.svg l.svg
+ln -s l.svg chain.svg
+ln -s ../y.svg folder/up.svg
+for link in l.svg chain.svg folder/up.svg; do
+  refused -o y.svg -k $link
+  refused -o $link -k y.svg
+  refused -o $link -k l.svg
+  test ! -e y.svg
+done
+
+# Links to a file that does.
+echo old > y.svg
+ln y.svg hard.svg
+for link in l.svg hard.svg; do
+  refused -o y.svg -k $link
+  test "$(cat y.svg)" = old
+done
+
+# The file that the puzzle is printed to.
+refused -k printed.svg > printed.svg
+test ! -s printed.svg
+
+# Links to two different files are followed, and so is a redirection beside a key.
+ln -s puzzle.svg to_puzzle.svg
+ln -s key.svg to_key.svg
+"$PROGRAM" --seed 1 -o to_puzzle.svg -k to_key.svg
+grep -q "How to play" puzzle.svg
+grep -q "Solution" key.svg
+"$PROGRAM" --seed 1 -k key.svg > printed.svg
+cmp printed.svg puzzle.svg
+"$PROGRAM" --seed 1 -k key.svg | cmp - puzzle.svg
+
+# A pipe isn't overwritten, so it can take either page, or both.
+"$PROGRAM" --seed 1 -o puzzle.svg -k /dev/fd/3 3>&1 > /dev/null | cmp - key.svg
+cat puzzle.svg key.svg > both
+"$PROGRAM" --seed 1 -k /dev/stdout | cmp - both
