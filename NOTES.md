@@ -26,7 +26,8 @@
 - A cut-off argument supposes a count for one route, and looks no further than the bridges that this
   forces at that route's two islands. A note names up to six islands, and counts a larger group.
 - A double bridge has one number in the key if both bridges are found at once, and otherwise two.
-- A long title is set smaller, and never cut short.
+- A long title is set smaller, to stay clear of the ferry, and is never cut short. Its size comes
+  from Helvetica's widths, with 1.1 em for any other letter and 1.3 em for any other symbol.
 - `--out` and `--key` replace existing files, and are refused if they name the same one, even
   through a link. So is a `--key` that names the file that the puzzle is printed to.
 - The puzzle is written first, and stays if the key then can't be saved, or if the two names only

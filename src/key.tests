@@ -1,7 +1,7 @@
 // These tests play the key as a reader would, from nothing but its SVG.
 import ./maker
 import ./model { Cell, Paper }
-import ./reading { between, elements, int, position, printed_islands, printed_number }
+import ./reading { attribute, between, elements, int, position, printed_islands, printed_number }
 import ./solver { Grade }
 
 type SmallSide = Int where 7 <= it <= 12
@@ -13,14 +13,12 @@ fn key_for(seed: Int, sea: Sea, grade: Grade) -> Text {
 // The cell that's nearest to a point of the map.
 fn nearest_cell(x: Int, y: Int) -> Cell { ((x + 50) / 100, (y + 50) / 100) }
 
-fn attribute(element: Str, name: Str) -> Int { int(between(element, " {name}=\"", "\"")) }
-
 // The number of lines that are drawn between each pair of islands.
 fn printed_bridges(svg: Str, paper: Paper) -> List<Int> {
   var counts = List.filled(paper.pairs.size, 0)
   for line in elements(svg, "bridge") {
-    from = nearest_cell(attribute(line, "x1"), attribute(line, "y1"))
-    to = nearest_cell(attribute(line, "x2"), attribute(line, "y2"))
+    from = nearest_cell(int(attribute(line, "x1")), int(attribute(line, "y1")))
+    to = nearest_cell(int(attribute(line, "x2")), int(attribute(line, "y2")))
     counts[paper.pair(from, to)] += 1
   }
 

@@ -28,9 +28,24 @@ const ferry: Html = """
   </g>
   """
 
-// A long title is set smaller, to keep it clear of the ferry. A bold capital is about 0.7 em wide.
+// The most room that a bold character takes in Helvetica or Arial, in ems. Other scripts, symbols
+// and emoji come from whatever font the reader has, so they're given plenty.
+fn widest(character: Char) -> F64 {
+  match character {
+    'M' | 'W' | 'm' | '@' | '%' => 1.0
+    'A'..='Z' | 'w' | '&' => 0.78
+    ' '..='~' => 0.62
+    '\u{300}'..='\u{36f}' => 0.0  // An accent that sits on the letter before it.
+    else => if unicode.is_letter(character) { 1.1 } else { 1.3 }
+  }
+}
+
+// A long title is set smaller, to keep it clear of the ferry.
 fn title_size(title: Str) -> F64 {
-  min(9.0, title_room / (0.7 * F64(max(unicode.display_width(title), 1))))
+  var ems = 0.0
+  for character in title.chars { ems += widest(character) }
+
+  min(9.0, title_room / max(ems, 1.0))
 }
 
 // Returns a whole SVG file. `map` is in the map's units, and `footer` is in the page's.
@@ -45,7 +60,7 @@ pub fn sheet(heading: Heading, label: Str, sea: Sea, map: Html, footer: Html) ->
   svg: Html = """
     <svg xmlns="http://www.w3.org/2000/svg" width="210mm" height="297mm" viewBox="0 0 210 297" font-family="Helvetica, Arial, sans-serif" fill="{ink}">
     <rect width="210" height="297" fill="#fff"/>
-    <text x="{margin}" y="27" font-size="{title_size(heading.title).to_fixed(2)}" font-weight="bold">{heading.title}</text>
+    <text x="{margin}" y="27" font-size="{title_size(heading.title)}" font-weight="bold">{heading.title}</text>
     <text x="{margin}" y="35" font-size="4.5">{subtitle}</text>
     {ferry}
     <g transform="translate({left.to_fixed(2)} {top.to_fixed(2)}) scale({scale.to_fixed(5)})" text-anchor="middle">

@@ -8,6 +8,23 @@ pub fn between(text: Str, before: Str, after: Str) -> Str {
 
 pub fn int(text: Str) -> Int { text.to_int() else panic("{text} isn't a number") }
 
+pub fn float(text: Str) -> F64 { text.to_float() else panic("{text} isn't a number") }
+
+// The value of the first attribute with this name, in either kind of quotes.
+pub fn attribute(element: Str, name: Str) -> Text {
+  "{between(element.replace("'", "\""), " {name}=\"", "\"")}"
+}
+
+// What the first <text> in this part of a page says.
+pub fn words(element: Str) -> Text {
+  between(between(element, "<text", "<"), ">", "<")
+    .replace("&#39;", "'")
+    .replace("&quot;", "\"")
+    .replace("&lt;", "<")
+    .replace("&gt;", ">")
+    .replace("&amp;", "&")
+}
+
 // The page has each thing on a line of its own.
 pub fn elements(svg: Str, class: Str) -> List<Text> {
   marks = ["class=\"{class}\"", "class='{class}'"]
@@ -20,9 +37,7 @@ pub fn position(element: Str) -> (Int, Int) {
   (numbers[0], numbers[1])
 }
 
-pub fn printed_number(element: Str) -> Int {
-  int(between(between(element, "<text", "<"), ">", "<"))
-}
+pub fn printed_number(element: Str) -> Int { int(words(element)) }
 
 pub fn printed_islands(svg: Str) -> Map<Cell, Int> {
   Map.of(elements(svg, "island"), island => {
