@@ -65,7 +65,7 @@ fn coordinates(sea: Sea) -> Html {
     labels.add("<text x='-60' y='{y * cell + 10}'>{y + 1}</text>")
   }
 
-  "<g font-size='28' fill='{noted_badge_color}'>{labels}</g>\n"
+  "<g class='labels' font-size='28' fill='{noted_badge_color}'>{labels}</g>\n"
 }
 
 const legend =

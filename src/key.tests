@@ -1,7 +1,9 @@
 // These tests play the key as a reader would, from nothing but its SVG.
 import ./maker
 import ./model { Cell, Paper }
-import ./reading { attribute, between, elements, int, position, printed_islands, printed_number }
+import ./reading {
+  attribute, between, elements, int, labels, position, printed_islands, printed_number, words,
+}
 import ./solver { Grade }
 
 type SmallSide = Int where 7 <= it <= 12
@@ -42,7 +44,17 @@ fn printed_order(svg: Str, paper: Paper, counts: [Int]) -> List<Size> {
   order
 }
 
-fn named_cell(name: Str) -> Cell { (Int(name[0] - 'A'), int(name[1..]) - 1) }
+// Finds a name such as C12 by the letters above the map, and the numbers to its left.
+fn named_cell(svg: Str, name: Str) -> Cell {
+  [letter] = labels(svg).filter(label => words(label) == name[..1]) else panic("no column {name}")
+  [number] = labels(svg).filter(label => words(label) == name[1..]) else panic("no row {name}")
+  x = int(attribute(letter, "x"))
+  y = int(attribute(number, "y"))
+  expect x % 100 == 0 and int(attribute(letter, "y")) < 0
+  expect 0 <= y % 100 <= 20 and int(attribute(number, "x")) < 0  // y is the digits' baseline.
+
+  nearest_cell(x, y)
+}
 
 // The paper after a reader pencils in a count, and then what that forces at the pair's two islands.
 fn supposing(paper: Paper, pair: Size, count: Int) -> Paper {
@@ -59,31 +71,35 @@ fn supposing(paper: Paper, pair: Size, count: Int) -> Paper {
 }
 
 // The islands that a note says are cut off can't reach any others.
-fn expect_cut_off(trial: Paper, group: Str) {
+fn expect_cut_off(svg: Str, trial: Paper, group: Str) {
   is_open = trial.pairs
     .map(pair => trial.pair(pair.a, pair.b))
     .map(i => trial.drawn[i] + trial.spare(i, true) > 0)
   if group.cut_text(" that includes ") is (_, some(member)) {
     size = int(between(group, "a group of ", " "))
-    expect trial.reached(named_cell(member), i => is_open[i]).size <= size < trial.numbers.size
+    expect size > 6 and trial.numbers.has(named_cell(svg, member))
+    expect trial.reached(named_cell(svg, member), i => is_open[i]).size <= size < trial.numbers.size
   } else {
-    members = Set.of(group.replace(" and", ",").split_text(", ").map(name => named_cell(name)))
+    members = Set.of(group.replace(" and", ",").split_text(", ").map(name => named_cell(svg, name)))
     for member in members {
       expect members.has_all(trial.reached(member, i => is_open[i]))
     }
 
+    expect members.size <= 6 and members.all(member => trial.numbers.has(member))
     expect members.size < trial.numbers.size
   }
 }
 
 // Checks a note's argument, and marks its conclusion on the paper. Returns the pair that it's
 // about, and the number of bridges that it says the pair has at least.
-fn follow_note(edit paper: Paper, note: Str) -> (Size, Int) {
-  pair =
-    paper.pair(named_cell(between(note, " from ", " ")), named_cell(between(note, " to ", " ")))
+fn follow_note(edit paper: Paper, svg: Str, note: Str) -> (Size, Int) {
+  pair = paper.pair(
+    named_cell(svg, between(note, " from ", " ")),
+    named_cell(svg, between(note, " to ", " ")),
+  )
   supposed =
     ["no", "one", "two"].find(between(note, "having ", " ")) else panic("no count in {note}")
-  expect_cut_off(supposing(paper, pair, supposed), between(note, "cut off ", ", so "))
+  expect_cut_off(svg, supposing(paper, pair, supposed), between(note, "cut off ", ", so "))
 
   conclusion = between(note, ", so ", ".").replace("&#39;", "'")
   if supposed == paper.drawn[pair] {
@@ -97,6 +113,19 @@ fn follow_note(edit paper: Paper, note: Str) -> (Size, Int) {
   (pair, 0)
 }
 
+fn is_orange(color: Str) -> Bool {
+  (red, green, blue) = (color[1..3], color[3..5], color[5..7])
+  red > green > blue
+}
+
+// A number is orange just when a note comes before it, and each note has such a number.
+fn expect_notes_marked(svg: Str) {
+  noted = elements(svg, "note")[1..].map(note => int(between(note, ">Before ", ":")))
+  orange = elements(svg, "badge").filter(badge => is_orange(attribute(badge, "fill")))
+  expect noted.is_sorted()
+  expect Set.of(orange.map(badge => printed_number(badge))) == Set.of(noted)
+}
+
 fn expect_workable(svg: Str, grade: Grade) {
   var paper = Paper(printed_islands(svg))
   counts = printed_bridges(svg, paper)
@@ -105,7 +134,7 @@ fn expect_workable(svg: Str, grade: Grade) {
     var forced = 0
     for note in elements(svg, "note").filter(note => note.contains(">Before {index + 1}:")) {
       expect grade == :hard
-      (noted_pair, at_least) = follow_note(edit paper, note)
+      (noted_pair, at_least) = follow_note(edit paper, svg, note)
       if noted_pair == pair { forced = at_least - paper.drawn[pair] }
     }
 
@@ -115,6 +144,7 @@ fn expect_workable(svg: Str, grade: Grade) {
   }
 
   expect paper.drawn == counts and paper.is_solved()
+  expect_notes_marked(svg)
 }
 
 test "each numbered bridge is forced by those before it, and together they solve the puzzle" (
@@ -130,4 +160,13 @@ test "a key on the largest map can be followed too" {
   set_time_limit(120s)
   grade = each(Grade.all)
   expect_workable(key_for(2, Sea { width: 26, height: 26 }, grade), grade)
+}
+
+test "a key with notes has a letter for each column, and a number for each row" {
+  (width, height) = each((26, 7), (7, 26))
+  svg = key_for(1, Sea { width, height }, :hard)
+  expect labels(svg).size == width + height
+  for x, letter in "ABCDEFGHIJKLMNOPQRSTUVWXYZ"[..width].char_list() {
+    for y in 0..height { expect named_cell(svg, "{letter}{y + 1}") == (x, y) }
+  }
 }

@@ -31,6 +31,13 @@ pub fn elements(svg: Str, class: Str) -> List<Text> {
   svg.lines().filter(line => marks.any(mark => line.contains(mark))).map(line => "{line}")
 }
 
+// Each <text> among the letters and numbers along the map's edges.
+pub fn labels(svg: Str) -> List<Text> {
+  elements(svg, "labels").flat_map(group => {
+    group.split_text("<text").list()[1..].map(rest => "<text{rest}")
+  })
+}
+
 // In the map's units.
 pub fn position(element: Str) -> (Int, Int) {
   numbers = between(element, "translate(", ")").split(' ').map(word => int(word))
