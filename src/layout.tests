@@ -1,0 +1,170 @@
+// These tests measure what's drawn, and check that it's on the page and that nothing covers it.
+import ./geometry { Sea, Side }
+import ./key { key_page }
+import ./lettering { text_width }
+import ./maker
+import ./page { Heading, puzzle_page, sheet }
+import ./reading { attribute, between, elements, float, labels, position, words }
+import ./solver { Grade }
+
+type SmallSide = Int where 7 <= it <= 12
+
+data Area { left: F64, top: F64, right: F64, bottom: F64 }
+
+// An A4 page, less the 10 mm that a printer may not reach.
+const printable = Area { left: 10.0, top: 10.0, right: 200.0, bottom: 287.0 }
+
+fn Area.holds(self, other: Area) -> Bool {
+  @left <= other.left < other.right <= @right and @top <= other.top < other.bottom <= @bottom
+}
+
+fn Area.touches(self, other: Area) -> Bool {
+  @left <= other.right and other.left <= @right and @top <= other.bottom and other.top <= @bottom
+}
+
+fn Area.placed(self, x: F64, y: F64, scale: F64 = 1.0) -> Area {
+  Area {
+    left: x + @left * scale,
+    top: y + @top * scale,
+    right: x + @right * scale,
+    bottom: y + @bottom * scale,
+  }
+}
+
+fn number(element: Str, name: Str) -> F64 { float(attribute(element, name)) }
+
+fn rectangle(element: Str) -> Area {
+  Area {
+    left: 0.0,
+    top: 0.0,
+    right: number(element, "width"),
+    bottom: number(element, "height"),
+  }.placed(number(element, "x"), number(element, "y"))
+}
+
+// Text that starts at 0, 0. Capitals and digits are 0.73 em tall, and tails hang 0.22 em below.
+fn lettering(element: Str, size: F64) -> Area {
+  text = words(element)
+  Area {
+    left: 0.0,
+    top: -0.73 * size,
+    right: text_width(text, size, is_bold: element.contains("bold")),
+    bottom: if text.to_int() is none { 0.22 * size } else { 0.0 },
+  }
+}
+
+fn centered(element: Str, size: F64, x: F64) -> Area {
+  area = lettering(element, size)
+  area.placed(x - area.right / 2.0, number("<text{between(element, "<text", ">")}", "y"))
+}
+
+// The sea, in the map's units.
+fn water(svg: Str) -> Area { rectangle(between(svg, `text-anchor="middle">`, "/>")) }
+
+// The sea, the title and the lines of text are all on the page, and apart from each other.
+fn expect_page_in_order(svg: Str) {
+  expect attribute(svg, "viewBox") == "0 0 210 297"
+  expect attribute(svg, "width") == "210mm" and attribute(svg, "height") == "297mm"
+
+  [map] = svg.lines().filter(line => line.contains(" scale(")) else panic("no map")
+  [x, y] = between(map, "(", ")").split(' ').map(word => float(word)) else panic("no position")
+  var areas: List<Area> = [water(svg).placed(x, y, float(between(map, "scale(", ")")))]
+  for line in svg.lines().filter(line => line.starts_with("<text")) {
+    areas.push(
+      lettering(line, number(line, "font-size")).placed(number(line, "x"), number(line, "y"))
+    )
+  }
+
+  expect areas.size == 4 + elements(svg, "note").size  // With the title, subtitle and caption.
+  expect_apart_within(printable, areas)
+}
+
+fn expect_apart_within(outer: Area, areas: [Area]) {
+  for index, area in areas {
+    expect outer.holds(area)
+    expect areas[..index].first_where(other => other.touches(area)) is none
+  }
+}
+
+// An island or a badge, whose number has to fit inside it.
+fn numbered(element: Str, shape: Area) -> Area {
+  expect shape.holds(centered(element, number(element, "font-size"), 0.0))
+  (x, y) = position(element)
+  shape.placed(F64(x), F64(y))
+}
+
+fn island_area(island: Str) -> Area {
+  r = number(island, "r") + number(island, "stroke-width") / 2.0
+  numbered(island, Area { left: -r, top: -r, right: r, bottom: r })
+}
+
+// The part of a bridge that's in open water, with half a stroke of water on each side.
+fn bridge_area(line: Str) -> Area {
+  (x1, y1) = (number(line, "x1"), number(line, "y1"))
+  (x2, y2) = (number(line, "x2"), number(line, "y2"))
+  stroke = number(line, "stroke-width")
+  expect stroke > 0.0 and (x1 == x2) != (y1 == y2)
+
+  (dx, dy) = if y1 == y2 { (-45.0, stroke) } else { (stroke, -45.0) }
+  Area { left: x1 - dx, top: y1 - dy, right: x2 + dx, bottom: y2 + dy }
+}
+
+fn expect_map_in_order(svg: Str) {
+  var fixed = elements(svg, "island").map(island => island_area(island))
+  for label in labels(svg) {
+    fixed.push(centered(label, number(elements(svg, "labels")[0], "font-size"), number(label, "x")))
+  }
+
+  badges = elements(svg, "badge").map(badge => numbered(badge, rectangle(badge)))
+  bridges = elements(svg, "bridge").map(line => bridge_area(line))
+  expect_apart_within(water(svg), fixed + badges)
+  expect_apart_within(water(svg), fixed + bridges)
+
+  // A badge covers only its own bridge, which is one line or two side by side.
+  for badge in badges {
+    covered = bridges.filter(bridge => bridge.touches(badge))
+    expect covered.size == 1 or covered.size == 2
+    expect covered.all(line => line.left == covered[0].left)
+      or covered.all(line => line.top == covered[0].top)
+  }
+}
+
+// Returns the key.
+fn expect_pages_in_order(seed: Int, sea: Sea, grade: Grade) -> Text {
+  heading = Heading { title: "Bridges", seed }
+  graded = maker.make(seed, sea, grade)
+  key = key_page(heading, sea, graded)
+  for svg in [puzzle_page(heading, sea, graded), key] {
+    expect_page_in_order(svg)
+    expect_map_in_order(svg)
+  }
+
+  key
+}
+
+test "a map of any size lies between the heading and the footer" {
+  heading = Heading { title: "Bridges", seed: 1 << 56 }
+  for width in 7..=26 {
+    for height in 7..=26 {
+      sea = Sea { width: Side(width), height: Side(height) }
+      expect_page_in_order(
+        sheet(heading, "Key · Medium", sea, "", page.footer("Solution", [], 3.0))
+      )
+    }
+  }
+}
+
+test "everything is on the page, and no island, label, badge or bridge runs into another" (
+  seed: u32,
+  width: SmallSide,
+  height: SmallSide,
+  grade: Grade,
+) {
+  _ = expect_pages_in_order(seed, Sea { width, height }, grade)
+}
+
+test "the largest key has room for ten notes, and for numbers of three digits" {
+  set_time_limit(120s)
+  key = expect_pages_in_order(5, Sea { width: 26, height: 26 }, :hard)
+  expect elements(key, "note").size == 11 and elements(key, "badge").size >= 100
+}
