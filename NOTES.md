@@ -18,7 +18,8 @@
 
 ## Other rules
 - No two islands are in cells that share a side, so every bridge is long enough to see.
-- There is an island on each of the map's four edges, and about one for every four or five cells.
+- There is an island on each of the map's four edges, and about one for every four or five cells. A
+  small map may be fuller, up to one for every three.
 - Without its grade's own argument, at least a third of a medium or hard puzzle's possible routes
   stay undecided.
 - A hard puzzle's key argues about cut-off groups on at least two routes, rising to six on the

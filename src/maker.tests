@@ -1,4 +1,5 @@
 import random
+import ./geometry { Side }
 import ./model { Cell, Paper }
 
 type SmallSide = Int where 7 <= it <= 10
@@ -57,6 +58,46 @@ test "a puzzle reaches every edge of its map" (seed: u32, width: SmallSide, grad
   columns = sites.map(site => site.x)
   rows = sites.map(site => site.y)
   expect columns.min() == 0 and columns.max() == width - 1 and rows.min() == 0 and rows.max() == 7
+}
+
+// The rules in NOTES.md that make a puzzle worth printing.
+fn expect_worth_printing(seed: Int, sea: Sea, grade: Grade, fewest_routes: Int) {
+  graded = make(seed, sea, grade)
+  paper = paper_for(graded.puzzle)
+
+  islands = graded.puzzle.sites.size
+  expect paper.numbers.size == islands and 3 * islands <= sea.width * sea.height <= 5 * islands
+  for (x, y), _ in paper.numbers {
+    expect not paper.numbers.has((x + 1, y)) and not paper.numbers.has((x, y + 1))
+  }
+
+  if grade != :easy {
+    expect 3 * paper.undecided(sees_crossings: grade == :hard) >= paper.pairs.size
+  }
+
+  routes = graded.steps.filter_map(step => if step is :rule_out(note) { note.lane } else { none })
+  expect if grade == :hard { Set.of(routes).size >= fewest_routes } else { routes.is_empty() }
+  expect routes.size <= 10
+}
+
+test "a puzzle fills its map, and needs its grade's argument for a third of its routes" (
+  seed: u32,
+  width: SmallSide,
+  height: SmallSide,
+  grade: Grade,
+) {
+  expect_worth_printing(seed, Sea { width, height }, grade, fewest_routes: 2)
+}
+
+test "a hard puzzle argues about more routes on a larger map, in ten notes at most" {
+  set_time_limit(120s)
+  (side, routes) = each((12, 3), (17, 4), (21, 5), (26, 6))
+  expect_worth_printing(each(1, 5), Sea { width: Side(side), height: Side(side) }, :hard, routes)
+}
+
+test "the largest medium puzzle needs crossings for a third of its routes" {
+  set_time_limit(120s)
+  expect_worth_printing(1, Sea { width: 26, height: 26 }, :medium, fewest_routes: 0)
 }
 
 test "a hard puzzle needs several cut-off arguments, and no more than the key can hold" (

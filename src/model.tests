@@ -84,15 +84,23 @@ pub fn Paper.is_solved(self) -> Bool {
     and @reached(@pairs[0].a, i => @drawn[i] > 0).size == @numbers.size
 }
 
-// Whether drawing every forced bridge leaves the puzzle unsolved.
-pub fn Paper.stalls(self, sees_crossings: Bool) -> Bool {
+// The paper after every forced bridge has been drawn.
+fn Paper.worked(self, sees_crossings: Bool) -> Paper {
   var paper = copy self, total = -1
   while paper.drawn.sum() > total {
     total = paper.drawn.sum()
     for i in 0..@pairs.size { paper.drawn[i] += paper.forced(i, sees_crossings) }
   }
 
-  not paper.is_solved()
+  paper
+}
+
+pub fn Paper.stalls(self, sees_crossings: Bool) -> Bool { not @worked(sees_crossings).is_solved() }
+
+// How many pairs could still take another bridge, once no more are forced.
+pub fn Paper.undecided(self, sees_crossings: Bool) -> Int {
+  paper = @worked(sees_crossings)
+  List.filled_by(@pairs.size, i => i).count(i => paper.spare(i, sees_crossings) > 0)
 }
 
 // Tries every count for each pair from `next` on.
