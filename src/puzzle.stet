@@ -37,6 +37,11 @@ pub type Puzzle {
       other < @lanes.size and are_crossed(@sites, @lanes[lane], @lanes[other])
     }
   }
+  claim every lane, listed in @crossers {
+    every index, other in @lanes {
+      if are_crossed(@sites, @lanes[lane], other) { listed.has(index) }
+    }
+  }
 
 spec fn is_lane(sites: [Point], lane: Lane) -> Bool {
   lane.from < sites.size and lane.to < sites.size and lane.span(sites).is_clear(sites)
@@ -93,6 +98,9 @@ fn lanes_touching(lanes: [Lane], island: Size) -> List<Size> {
 fn lanes_crossing(sites: [Point], lanes: [Lane], lane: Lane) -> List<Size> {
   claim every other in result {
     other < lanes.size and are_crossed(sites, lane, lanes[other])
+  }
+  claim every index, other in lanes {
+    if are_crossed(sites, lane, other) { result.has(index) }
   }
 
   var found = List<Size>()
