@@ -99,6 +99,7 @@ fn lanes_crossing(sites: [Point], lanes: [Lane], lane: Lane) -> List<Size> {
   claim every other in result {
     other < lanes.size and are_crossed(sites, lane, lanes[other])
   }
+
   claim every index, other in lanes {
     if are_crossed(sites, lane, other) { result.has(index) }
   }
