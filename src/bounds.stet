@@ -1,6 +1,9 @@
 // What's known so far about each lane, and the arguments from capacity and from crossings. Each
 // argument claims that it never rules out a solution.
+part proofs/bounds
+
 import ./puzzle { Puzzle }
+import ./reasoning { Marks, blank, sum_less_one }
 import ./solution { is_solution, max_per_lane }
 
 // A lane has at least `fewest` bridges, which are the ones drawn so far, and at most `most`.
@@ -31,16 +34,34 @@ pub spec fn Bounds.is_sound(self, puzzle: Puzzle) -> Bool {
   }
 }
 
+// The bounds say just what a reader can see from these marks.
+pub spec fn Bounds.mirrors(self, puzzle: Puzzle, marks: Marks) -> Bool {
+  marks.fits(puzzle) and @fewest == marks.drawn and @most == marks.capacities(puzzle)
+}
+
 // What the numbers alone say, before any bridge is drawn.
 pub fn Bounds.new(puzzle: Puzzle) -> Bounds {
   claim result.is_sound(puzzle)
+  claim result.mirrors(puzzle, blank(puzzle))
 
   var bounds = Bounds {
     fewest: List.filled(puzzle.lanes.size, 0),
     most: List.filled(puzzle.lanes.size, max_per_lane),
   }
 
-  for island in 0..puzzle.sites.size { bounds.limit_at(puzzle, island) }
+  for island in 0..puzzle.sites.size {
+    invariant every lane, ends in puzzle.lanes {
+      bounds.most[lane] == min(
+        2,
+        min(
+          if ends.from < island { blank(puzzle).missing(puzzle, ends.from) } else { 2 },
+          if ends.to < island { blank(puzzle).missing(puzzle, ends.to) } else { 2 },
+        ),
+      )
+    }
+
+    bounds.limit_at(puzzle, island)
+  }
 
   bounds
 }
@@ -63,11 +84,24 @@ fn share(puzzle: Puzzle, assumed: [Int], island: Size, lane: Size) -> Int {
   puzzle.counts[island] - (puzzle.lanes_at[island].sum(other => assumed[other]) - assumed[lane])
 }
 
+// `share`, for claims.
+spec fn left_for(puzzle: Puzzle, assumed: [Int], island: Int, lane: Int) -> Int {
+  require assumed.size == puzzle.lanes.size,
+    0 <= island < puzzle.sites.size,
+    0 <= lane < assumed.size
+
+  puzzle.counts[island] - (puzzle.lanes_at[island].sum(other => assumed[other]) - assumed[lane])
+}
+
 // The bridges that a lane has to take, because the island's other lanes can't hold them.
 pub fn Bounds.needed(self, puzzle: Puzzle, island: Size, lane: Size) -> Int {
   proved require island < puzzle.sites.size and puzzle.lanes_at[island].has(lane)
   claim every bridges: List<Int> {
     if @admits(puzzle, bridges) { result <= bridges[lane] }
+  }
+
+  claim every marks: Marks {
+    if @mirrors(puzzle, marks) { result == marks.forced(puzzle, island, lane) }
   }
 
   share(puzzle, @most, island, lane)
@@ -88,13 +122,43 @@ pub fn Bounds.limit(edit self, lane: Size, count: Int) {
     if (old self).allows(bridges) and bridges[lane] <= count { @allows(bridges) }
   }
 
+  claim every puzzle: Puzzle {
+    every marks: Marks {
+      if (old self).mirrors(puzzle, marks) { @mirrors(puzzle, marks.with_limit(lane, count)) }
+    }
+  }
+
   @most[lane] = min(@most[lane], count)
 }
 
 fn Bounds.limit_at(edit self, puzzle: Puzzle, island: Size) {
   claim @follows_from(old self, puzzle)
+  claim @fewest == old @fewest
+  claim if @fewest.size == puzzle.lanes.size {
+    every lane, ends in puzzle.lanes {
+      @most[lane]
+        == if ends.touches(island) {
+          min((old @most)[lane], left_for(puzzle, @fewest, island, lane))
+        } else {
+          (old @most)[lane]
+        }
+    }
+  }
 
-  for lane in puzzle.lanes_at[island] { @limit(lane, @room(puzzle, island, lane)) }
+  for at, lane in puzzle.lanes_at[island] {
+    invariant if @fewest.size == puzzle.lanes.size {
+      every other in 0..puzzle.lanes.size {
+        @most[other]
+          == if puzzle.lanes_at[island][..at].has(other) {
+            min((old @most)[other], left_for(puzzle, @fewest, island, other))
+          } else {
+            (old @most)[other]
+          }
+      }
+    }
+
+    @limit(lane, @room(puzzle, island, lane))
+  }
 }
 
 // Draws bridges until the lane has `count`, which uses up room on the islands at its ends.
@@ -103,15 +167,45 @@ pub fn Bounds.build(edit self, puzzle: Puzzle, lane: Size, count: Int) {
     if (old self).admits(puzzle, bridges) and count <= bridges[lane] { @allows(bridges) }
   }
 
+  claim every marks: Marks {
+    if (old self).mirrors(puzzle, marks) { @mirrors(puzzle, marks.with_bridges(lane, count)) }
+  }
+
   @fewest[lane] = max(@fewest[lane], count)
   @limit_at(puzzle, puzzle.lanes[lane].from)
   @limit_at(puzzle, puzzle.lanes[lane].to)
+
+  prove every marks: Marks {
+    if (old self).mirrors(puzzle, marks) {
+      every other in 0..puzzle.lanes.size {
+        @most[other] == marks.with_bridges(lane, count).capacity(puzzle, other)
+      }
+    }
+  } by {
+    prove every other in 0..puzzle.lanes.size {
+      @most[other] == marks.with_bridges(lane, count).capacity(puzzle, other)
+    } by {
+      capacity_after_building(puzzle, marks, lane, count, other)
+    }
+  }
 }
 
 // Closes every lane that crosses this one, if it has a bridge.
 pub fn Bounds.block_crossers(edit self, puzzle: Puzzle, lane: Size) {
   claim @follows_from(old self, puzzle)
+  claim every marks: Marks {
+    if (old self).mirrors(puzzle, marks) and (old @fewest)[lane] > 0 {
+      @mirrors(puzzle, marks.with_crossers_closed(puzzle, lane))
+    }
+  }
 
   if @fewest[lane] <= 0 { return }
-  for crosser in puzzle.crossers[lane] { @limit(crosser, 0) }
+  for at, crosser in puzzle.crossers[lane] {
+    invariant @fewest == old @fewest
+    invariant every other, most in old @most {
+      @most[other] == if puzzle.crossers[lane][..at].has(other) { min(most, 0) } else { most }
+    }
+
+    @limit(crosser, 0)
+  }
 }

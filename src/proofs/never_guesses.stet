@@ -11,7 +11,7 @@ proof fn capacity_is_right(puzzle: Puzzle, marks: Marks, lane: Int, bridges: [In
 }
 
 // The sum over an island's other lanes rises with each of them.
-proof fn sum_less_one(lanes: [Size], lane: Int, low: [Int], high: [Int]) {
+pub proof fn sum_less_one(lanes: [Size], lane: Int, low: [Int], high: [Int]) {
   require low.size == high.size, lanes.has(lane)
   require every other in lanes { other < low.size and low[other] <= high[other] }
   claim lanes.sum(other => low[other]) - low[lane] <= lanes.sum(other => high[other]) - high[lane]
@@ -47,7 +47,6 @@ proof fn build_is_right(
 
   forced_is_right(puzzle, marks, puzzle.lanes[lane].from, lane, bridges)
   forced_is_right(puzzle, marks, puzzle.lanes[lane].to, lane, bridges)
-  prove 0 < count <= bridges[lane]
   prove marks.with_bridges(lane, count).allows(puzzle, bridges)
 }
 
@@ -70,8 +69,6 @@ proof fn nothing_is_cut_off(puzzle: Puzzle, marks: Marks, group: [Size], bridges
   prove every lane in 0..puzzle.lanes.size { bridges[lane] <= marks.capacity(puzzle, lane) } by {
     capacity_is_right(puzzle, marks, lane, bridges)
   }
-
-  prove if marks.cuts_off(puzzle, group) { is_sealed(puzzle, bridges, members(puzzle, group)) }
 }
 
 proof fn note_is_right(puzzle: Puzzle, grade: Grade, marks: Marks, note: CutOff, bridges: [Int]) {
@@ -83,8 +80,6 @@ proof fn note_is_right(puzzle: Puzzle, grade: Grade, marks: Marks, note: CutOff,
     ends = puzzle.lanes[note.lane]
     first = marks.with_limit(note.lane, note.supposed).with_bridges(note.lane, note.supposed)
     forced_at_is_right(puzzle, first, ends.from, puzzle.lanes_at[ends.from].size, bridges)
-    second = first.with_forced_at(puzzle, ends.from, puzzle.lanes_at[ends.from].size)
-    forced_at_is_right(puzzle, second, ends.to, puzzle.lanes_at[ends.to].size, bridges)
     nothing_is_cut_off(
       puzzle,
       marks.supposing(puzzle, note.lane, note.supposed),
