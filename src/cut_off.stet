@@ -4,6 +4,7 @@
 import ./bounds { Bounds }
 import ./groups { find_cut_off }
 import ./puzzle { Puzzle }
+import ./reasoning { Marks, members }
 
 // With exactly `supposed` bridges in the lane, the islands in `group` would be cut off.
 pub data CutOff { lane: Size, supposed: Int, group: List<Size> }
@@ -15,12 +16,25 @@ pub spec fn CutOff.holds(self, puzzle: Puzzle, bounds: Bounds) -> Bool {
   }
 }
 
+// A reader who has got as far as `bounds` can check the argument, and the group that it names.
+pub spec fn CutOff.can_be_seen(self, puzzle: Puzzle, bounds: Bounds) -> Bool {
+  every marks: Marks {
+    if bounds.mirrors(puzzle, marks) { marks.bears_out(puzzle, self) }
+  }
+}
+
 // What would follow at once. This stops at the lane's own two islands, so that a reader can do it
 // in their head, and so that it isn't a search by trial and error.
 fn suppose(puzzle: Puzzle, bounds: Bounds, lane: Size, count: Int) -> Bounds {
   proved require lane < puzzle.lanes.size
   claim every bridges: List<Int> {
     if bounds.admits(puzzle, bridges) and bridges[lane] == count { result.allows(bridges) }
+  }
+
+  claim every marks: Marks {
+    if bounds.mirrors(puzzle, marks) {
+      result.mirrors(puzzle, marks.supposing(puzzle, lane, count))
+    }
   }
 
   var trial = copy bounds
@@ -34,8 +48,19 @@ fn suppose(puzzle: Puzzle, bounds: Bounds, lane: Size, count: Int) -> Bounds {
 
 fn build_needed_at(edit bounds: Bounds, puzzle: Puzzle, island: Size) {
   claim bounds.follows_from(old bounds, puzzle)
+  claim every marks: Marks {
+    if (old bounds).mirrors(puzzle, marks) {
+      bounds.mirrors(puzzle, marks.with_forced_at(puzzle, island, puzzle.lanes_at[island].size))
+    }
+  }
 
-  for lane in puzzle.lanes_at[island] {
+  for at, lane in puzzle.lanes_at[island] {
+    invariant every marks: Marks {
+      if (old bounds).mirrors(puzzle, marks) {
+        bounds.mirrors(puzzle, marks.with_forced_at(puzzle, island, at))
+      }
+    }
+
     needed = bounds.needed(puzzle, island, lane)
     if needed > bounds.fewest[lane] { bounds.build(puzzle, lane, needed) }
   }
@@ -43,9 +68,16 @@ fn build_needed_at(edit bounds: Bounds, puzzle: Puzzle, island: Size) {
 
 // Each side of a split is cut off from the other, and the smaller one is easier to see.
 fn smaller_side(group: [Bool]) -> List<Size> {
+  claim every island in result { island < group.size }
+  claim (every island, is_member in group { result.has(island) == is_member })
+    or (every island, is_member in group { result.has(island) != is_member })
+
   side = group.count(is_member => is_member) * 2 <= group.size
   var islands = List<Size>()
   for island, is_member in group {
+    invariant every found in islands { found < island }
+    invariant every earlier in 0..island { islands.has(earlier) == (group[earlier] == side) }
+
     if is_member == side { islands.push(island) }
   }
 
@@ -58,6 +90,14 @@ fn test_count(puzzle: Puzzle, bounds: Bounds, lane: Size, supposed: Int) -> CutO
     found.lane == lane and found.supposed == supposed and found.holds(puzzle, bounds)
   }
 
+  claim if result is some(found) {
+    every marks: Marks {
+      if bounds.mirrors(puzzle, marks) {
+        marks.supposing(puzzle, lane, supposed).cuts_off(puzzle, found.group)
+      }
+    }
+  }
+
   trial = suppose(puzzle, bounds, lane, supposed)
   group = try find_cut_off(puzzle, trial.most)
 
@@ -67,7 +107,11 @@ fn test_count(puzzle: Puzzle, bounds: Bounds, lane: Size, supposed: Int) -> CutO
 // Returns the argument with the smallest group, among those that rule out the fewest or the most
 // bridges that one of these lanes could have.
 pub fn simplest_cut_off(puzzle: Puzzle, bounds: Bounds, lanes: [Size]) -> CutOff? {
-  claim if result is some(found) { found.holds(puzzle, bounds) }
+  claim if result is some(found) {
+    found.holds(puzzle, bounds) and found.can_be_seen(puzzle, bounds)
+  }
+
+  claim if lanes.is_empty() { result is none }
 
   var simplest: CutOff? = none
   for lane in lanes {

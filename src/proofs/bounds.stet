@@ -42,6 +42,4 @@ proof fn room_after_building(
   claim if not puzzle.lanes[lane].touches(island) {
     left_for(puzzle, drawn, island, other) == left_for(puzzle, marks.drawn, island, other)
   }
-
-  sum_less_one(puzzle.lanes_at[island], other, marks.drawn, drawn)
 }

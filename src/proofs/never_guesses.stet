@@ -47,7 +47,6 @@ proof fn build_is_right(
 
   forced_is_right(puzzle, marks, puzzle.lanes[lane].from, lane, bridges)
   forced_is_right(puzzle, marks, puzzle.lanes[lane].to, lane, bridges)
-  prove marks.with_bridges(lane, count).allows(puzzle, bridges)
 }
 
 proof fn forced_at_is_right(puzzle: Puzzle, marks: Marks, island: Int, done: Int, bridges: [Int]) {
