@@ -1,6 +1,7 @@
 // A puzzle that's fit to print. The pages take nothing else, so these claims hold for every
 // puzzle that reaches them, however it was made.
 import ./puzzle { Puzzle }
+import ./reasoning { leads_to }
 import ./solution { follows_rules, is_solution }
 import ./solver { Grade, Step, solve, without_detours }
 
@@ -14,6 +15,7 @@ pub type Graded {
   claim every other: List<Int> {
     if is_solution(@puzzle, other) { other == @answer }
   }
+  claim leads_to(@puzzle, @grade, @steps, @answer)
   claim if @grade == :hard { stalls(@puzzle, :medium) }
   claim if @grade != :easy { stalls(@puzzle, :easy) }
 
@@ -35,5 +37,6 @@ pub fn Graded.of(puzzle: Puzzle) -> Graded? {
   answer = attempt.bounds.fewest
   if not attempt.is_finished() or not follows_rules(puzzle, answer) { return none }
 
-  Graded { puzzle, grade, answer, steps: without_detours(puzzle, attempt) }
+  steps = if grade.uses_cut_offs { without_detours(puzzle, attempt) } else { attempt.steps }
+  Graded { puzzle, grade, answer, steps }
 }

@@ -160,6 +160,7 @@ pub spec fn Marks.after(self, puzzle: Puzzle, grade: Grade, step: Step) -> Marks
 
 pub spec fn marks_after(puzzle: Puzzle, grade: Grade, steps: [Step]) -> Marks {
   claim result.fits(puzzle)
+  claim every count in result.drawn { count >= 0 }
 
   last = steps.last() else return blank(puzzle)
   marks_after(puzzle, grade, steps[..steps.size - 1]).after(puzzle, grade, last)

@@ -2,6 +2,8 @@
 import ./bounds { Bounds }
 import ./cut_off { CutOff, simplest_cut_off }
 import ./puzzle { Puzzle }
+import ./reasoning { is_workable, leads_to, marks_after }
+import ./solution { is_solution }
 
 // Each grade allows the arguments of those before it, and one more. Easy has only capacity.
 pub table Grade | label: Str | uses_crossings: Bool | uses_cut_offs: Bool {
@@ -20,11 +22,17 @@ pub data Attempt { bounds: Bounds, steps: List<Step> }
 pub fn Attempt.is_finished(self) -> Bool { @bounds.fewest == @bounds.most }
 
 type Solver {
-  uses_crossings: Bool,
+  grade: Grade,
   bounds: Bounds,
   steps: List<Step> = [],
   // The islands to look at again. It's a stack, so that each step tends to be near the last one.
   pending: List<Size>,
+}
+
+// A reader could have taken each step so far, and would now know just what the solver does.
+spec fn Solver.can_be_followed(self, puzzle: Puzzle) -> Bool {
+  is_workable(puzzle, @grade, @steps)
+    and @bounds.mirrors(puzzle, marks_after(puzzle, @grade, @steps))
 }
 
 fn Solver.revisit_ends(edit self, puzzle: Puzzle, lane: Size) {
@@ -33,6 +41,9 @@ fn Solver.revisit_ends(edit self, puzzle: Puzzle, lane: Size) {
 }
 
 fn Solver.build(edit self, puzzle: Puzzle, lane: Size, count: Int) {
+  proved require @can_be_followed(puzzle) and count > 0
+  proved require marks_after(puzzle, @grade, @steps).justifies(puzzle, @grade, :build(lane, count))
+  claim @can_be_followed(puzzle) and @grade == old @grade
   claim every bridges: List<Int> {
     if (old @bounds).admits(puzzle, bridges) and count <= bridges[lane] { @bounds.allows(bridges) }
   }
@@ -40,7 +51,7 @@ fn Solver.build(edit self, puzzle: Puzzle, lane: Size, count: Int) {
   if count > @bounds.most[lane] { panic("the solver was given a puzzle that has no solution") }
   @steps.push(:build(lane, count))
   @bounds.build(puzzle, lane, count)
-  if @uses_crossings {
+  if @grade.uses_crossings {
     @bounds.block_crossers(puzzle, lane)
     for crosser in puzzle.crossers[lane] { @revisit_ends(puzzle, crosser) }
   }
@@ -52,11 +63,11 @@ fn Solver.build(edit self, puzzle: Puzzle, lane: Size, count: Int) {
 
 // Builds every bridge that an island needs, until there are none left.
 fn Solver.build_needed(edit self, puzzle: Puzzle) {
-  proved require @bounds.is_sound(puzzle)
-  claim @bounds.is_sound(puzzle)
+  proved require @bounds.is_sound(puzzle) and @can_be_followed(puzzle)
+  claim @bounds.is_sound(puzzle) and @can_be_followed(puzzle) and @grade == old @grade
 
   while @pending.pop() is some(island) {
-    invariant @bounds.is_sound(puzzle)
+    invariant @bounds.is_sound(puzzle) and @can_be_followed(puzzle)
 
     for lane in puzzle.lanes_at[island] {
       needed = @bounds.needed(puzzle, island, lane)
@@ -67,7 +78,10 @@ fn Solver.build_needed(edit self, puzzle: Puzzle) {
 
 fn Solver.rule_out(edit self, puzzle: Puzzle, cut_off: CutOff) {
   proved require @bounds.is_sound(puzzle) and cut_off.holds(puzzle, @bounds)
-  claim @bounds.is_sound(puzzle)
+  proved require @grade == :hard
+    and @can_be_followed(puzzle)
+    and cut_off.can_be_seen(puzzle, @bounds)
+  claim @bounds.is_sound(puzzle) and @can_be_followed(puzzle) and @grade == old @grade
 
   lane = cut_off.lane
   @steps.push(:rule_out(cut_off))
@@ -82,11 +96,13 @@ fn Solver.rule_out(edit self, puzzle: Puzzle, cut_off: CutOff) {
 }
 
 // Only argues about cut-off groups when nothing else helps, and only in `cut_off_lanes`.
-fn run(puzzle: Puzzle, uses_crossings: Bool, cut_off_lanes: [Size]) -> Attempt {
+fn run(puzzle: Puzzle, grade: Grade, cut_off_lanes: [Size]) -> Attempt {
+  proved require grade.uses_cut_offs or cut_off_lanes.is_empty()
   claim result.bounds.is_sound(puzzle)
+  claim leads_to(puzzle, grade, result.steps, result.bounds.fewest)
 
   var solver = Solver {
-    uses_crossings,
+    grade,
     bounds: Bounds(puzzle),
     pending: indexes(puzzle.sites.size).reversed(),
   }
@@ -108,12 +124,9 @@ fn indexes(count: Size) -> List<Size> { List.filled_by(count, index => Size(inde
 // Goes as far as the grade's arguments can. The puzzle has to have a solution, or several.
 pub fn solve(puzzle: Puzzle, grade: Grade) -> Attempt {
   claim result.bounds.is_sound(puzzle)
+  claim leads_to(puzzle, grade, result.steps, result.bounds.fewest)
 
-  run(
-    puzzle,
-    grade.uses_crossings,
-    indexes(if grade.uses_cut_offs { puzzle.lanes.size } else { 0 }),
-  )
+  run(puzzle, grade, indexes(if grade.uses_cut_offs { puzzle.lanes.size } else { 0 }))
 }
 
 // The lanes that the steps make a cut-off argument about.
@@ -129,11 +142,17 @@ pub fn argued_lanes(steps: [Step]) -> List<Size> {
 // When the solver stalls it makes any cut-off argument that it can, and some lead nowhere. This
 // returns the steps of a finished attempt, reworked so that every lane that's argued about matters.
 pub fn without_detours(puzzle: Puzzle, finished: Attempt) -> List<Step> {
+  claim every answer: List<Int> {
+    if is_solution(puzzle, answer) and leads_to(puzzle, :hard, finished.steps, answer) {
+      leads_to(puzzle, :hard, result, answer)
+    }
+  }
+
   var steps = finished.steps
   for lane in argued_lanes(finished.steps).reversed() {
     lanes = argued_lanes(steps)
     if not lanes.has(lane) { continue }
-    shorter = run(puzzle, uses_crossings: true, cut_off_lanes: lanes.filter(other => other != lane))
+    shorter = run(puzzle, :hard, cut_off_lanes: lanes.filter(other => other != lane))
     if shorter.is_finished() { steps = take shorter.steps }
   }
 
