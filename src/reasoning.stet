@@ -1,6 +1,6 @@
 // What it means to work a puzzle out without guessing. This is only for claims, and uses none of
 // the solver's code, so that the solver can be judged by it.
-part proofs/never_guesses
+part proofs/never_guesses, proofs/stalls
 
 import ./cut_off { CutOff }
 import ./groups { is_partial, is_sealed }
@@ -178,6 +178,24 @@ pub spec fn is_workable(puzzle: Puzzle, grade: Grade, steps: [Step]) -> Bool {
 // The steps can be followed from a blank page, and draw exactly these bridges.
 pub spec fn leads_to(puzzle: Puzzle, grade: Grade, steps: [Step], bridges: [Int]) -> Bool {
   is_workable(puzzle, grade, steps) and marks_after(puzzle, grade, steps).drawn == bridges
+}
+
+// The grade's arguments can't solve the puzzle, whichever steps are taken and in whatever order.
+pub spec fn is_beyond(puzzle: Puzzle, grade: Grade) -> Bool {
+  every steps: List<Step> {
+    every bridges: List<Int> {
+      not (leads_to(puzzle, grade, steps, bridges) and is_solution(puzzle, bridges))
+    }
+  }
+}
+
+// No island forces a bridge that hasn't been drawn.
+pub spec fn Marks.is_stuck(self, puzzle: Puzzle) -> Bool {
+  require @fits(puzzle)
+
+  every island, lanes in puzzle.lanes_at {
+    every lane in lanes { @forced(puzzle, island, lane) <= @drawn[lane] }
+  }
 }
 
 // None of the marks would have to be rubbed out to get these bridges.
