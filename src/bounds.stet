@@ -39,6 +39,22 @@ pub spec fn Bounds.mirrors(self, puzzle: Puzzle, marks: Marks) -> Bool {
   marks.fits(puzzle) and @fewest == marks.drawn and @most == marks.capacities(puzzle)
 }
 
+// The island doesn't force any more bridges in these of its lanes.
+pub spec fn Bounds.is_settled(self, puzzle: Puzzle, island: Int, lanes: [Size]) -> Bool {
+  @fewest.size == puzzle.lanes.size and 0 <= island < puzzle.sites.size and every lane in lanes {
+    lane < puzzle.lanes.size and left_for(puzzle, @most, island, lane) <= @fewest[lane]
+  }
+}
+
+// None of the island's lanes has changed since `earlier`.
+pub spec fn Bounds.is_same_at(self, earlier: Bounds, puzzle: Puzzle, island: Int) -> Bool {
+  @fewest.size == earlier.fewest.size == puzzle.lanes.size
+    and 0 <= island < puzzle.sites.size
+    and every lane in puzzle.lanes_at[island] {
+      @fewest[lane] == earlier.fewest[lane] and @most[lane] == earlier.most[lane]
+    }
+}
+
 // What the numbers alone say, before any bridge is drawn.
 pub fn Bounds.new(puzzle: Puzzle) -> Bounds {
   claim result.is_sound(puzzle)
@@ -103,6 +119,8 @@ pub fn Bounds.needed(self, puzzle: Puzzle, island: Size, lane: Size) -> Int {
   claim every marks: Marks {
     if @mirrors(puzzle, marks) { result == marks.forced(puzzle, island, lane) }
   }
+
+  claim if @fewest.size == puzzle.lanes.size { result == left_for(puzzle, @most, island, lane) }
 
   share(puzzle, @most, island, lane)
 }
@@ -171,22 +189,26 @@ pub fn Bounds.build(edit self, puzzle: Puzzle, lane: Size, count: Int) {
     if (old self).mirrors(puzzle, marks) { @mirrors(puzzle, marks.with_bridges(lane, count)) }
   }
 
+  claim if @fewest.size == puzzle.lanes.size {
+    every other, ends in puzzle.lanes {
+      ends.touches(puzzle.lanes[lane].from)
+        or ends.touches(puzzle.lanes[lane].to)
+        or (@fewest[other] == (old @fewest)[other] and @most[other] == (old @most)[other])
+    }
+  }
+
   @fewest[lane] = max(@fewest[lane], count)
   @limit_at(puzzle, puzzle.lanes[lane].from)
   @limit_at(puzzle, puzzle.lanes[lane].to)
 
   prove every marks: Marks {
-    if (old self).mirrors(puzzle, marks) {
-      every other in 0..puzzle.lanes.size {
+    every other in 0..puzzle.lanes.size {
+      if (old self).mirrors(puzzle, marks) {
         @most[other] == marks.with_bridges(lane, count).capacity(puzzle, other)
       }
     }
   } by {
-    prove every other in 0..puzzle.lanes.size {
-      @most[other] == marks.with_bridges(lane, count).capacity(puzzle, other)
-    } by {
-      capacity_after_building(puzzle, marks, lane, count, other)
-    }
+    capacity_after_building(puzzle, marks, lane, count, other)
   }
 }
 
@@ -197,6 +219,11 @@ pub fn Bounds.block_crossers(edit self, puzzle: Puzzle, lane: Size) {
     if (old self).mirrors(puzzle, marks) and (old @fewest)[lane] > 0 {
       @mirrors(puzzle, marks.with_crossers_closed(puzzle, lane))
     }
+  }
+
+  claim @fewest == old @fewest
+  claim if lane < puzzle.lanes.size {
+    every other, most in old @most { puzzle.crossers[lane].has(other) or @most[other] == most }
   }
 
   if @fewest[lane] <= 0 { return }

@@ -1,7 +1,7 @@
 // A puzzle that's fit to print. The pages take nothing else, so these claims hold for every
 // puzzle that reaches them, however it was made.
 import ./puzzle { Puzzle }
-import ./reasoning { leads_to }
+import ./reasoning { is_beyond, leads_to }
 import ./solution { follows_rules, is_solution }
 import ./solver { Grade, Step, solve, without_detours }
 
@@ -15,9 +15,13 @@ pub type Graded {
   claim every other: List<Int> {
     if is_solution(@puzzle, other) { other == @answer }
   }
+  // The key's order can be followed with the grade's own arguments, and it ends at the answer.
   claim leads_to(@puzzle, @grade, @steps, @answer)
   claim if @grade == :hard { stalls(@puzzle, :medium) }
   claim if @grade != :easy { stalls(@puzzle, :easy) }
+  // A stall isn't just this solver's: no steps of a lower grade would solve the puzzle.
+  claim if @grade == :hard { is_beyond(@puzzle, :medium) }
+  claim if @grade != :easy { is_beyond(@puzzle, :easy) }
 
 fn stalls(puzzle: Puzzle, grade: Grade) -> Bool { not solve(puzzle, grade).is_finished() }
 

@@ -1,8 +1,8 @@
 // Solves a puzzle as a person would: by arguments, and never by guessing.
-import ./bounds { Bounds }
+import ./bounds { Bounds, stays_settled }
 import ./cut_off { CutOff, simplest_cut_off }
 import ./puzzle { Puzzle }
-import ./reasoning { is_workable, leads_to, marks_after }
+import ./reasoning { is_beyond, is_workable, leads_to, marks_after, stall_is_real }
 import ./solution { is_solution }
 
 // Each grade allows the arguments of those before it, and one more. Easy has only capacity.
@@ -35,9 +35,30 @@ spec fn Solver.can_be_followed(self, puzzle: Puzzle) -> Bool {
     and @bounds.mirrors(puzzle, marks_after(puzzle, @grade, @steps))
 }
 
+// The island forces nothing more, or else it'll be looked at again.
+spec fn Solver.is_seen_to(self, puzzle: Puzzle, island: Int) -> Bool {
+  require 0 <= island < puzzle.sites.size
+
+  @pending.has(island) or @bounds.is_settled(puzzle, island, puzzle.lanes_at[island])
+}
+
+spec fn Solver.will_revisit(self, puzzle: Puzzle, lanes: [Size]) -> Bool {
+  every lane in lanes {
+    lane < puzzle.lanes.size
+      and @pending.has(puzzle.lanes[lane].from)
+      and @pending.has(puzzle.lanes[lane].to)
+  }
+}
+
 fn Solver.revisit_ends(edit self, puzzle: Puzzle, lane: Size) {
   @pending.push(puzzle.lanes[lane].from)
   @pending.push(puzzle.lanes[lane].to)
+}
+
+fn Solver.revisit_all(edit self, puzzle: Puzzle, lanes: [Size]) {
+  claim @will_revisit(puzzle, lanes) and every island in old @pending { @pending.has(island) }
+
+  for lane in lanes { @revisit_ends(puzzle, lane) }
 }
 
 fn Solver.build(edit self, puzzle: Puzzle, lane: Size, count: Int) {
@@ -48,28 +69,47 @@ fn Solver.build(edit self, puzzle: Puzzle, lane: Size, count: Int) {
     if (old @bounds).admits(puzzle, bridges) and count <= bridges[lane] { @bounds.allows(bridges) }
   }
 
+  claim @pending.has(puzzle.lanes[lane].from) and @pending.has(puzzle.lanes[lane].to)
+  claim every island in 0..puzzle.sites.size {
+    if (old self).is_seen_to(puzzle, island) { @is_seen_to(puzzle, island) }
+  }
+
   if count > @bounds.most[lane] { panic("the solver was given a puzzle that has no solution") }
   @steps.push(:build(lane, count))
   @bounds.build(puzzle, lane, count)
   if @grade.uses_crossings {
     @bounds.block_crossers(puzzle, lane)
-    for crosser in puzzle.crossers[lane] { @revisit_ends(puzzle, crosser) }
+    @revisit_all(puzzle, puzzle.crossers[lane])
   }
 
-  for end in [puzzle.lanes[lane].from, puzzle.lanes[lane].to] {
-    for nearby in puzzle.lanes_at[end] { @revisit_ends(puzzle, nearby) }
+  @revisit_all(puzzle, puzzle.lanes_at[puzzle.lanes[lane].from])
+  @revisit_all(puzzle, puzzle.lanes_at[puzzle.lanes[lane].to])
+
+  // Every island that this could affect will be looked at again, so the solver can't stop early.
+  prove every island in 0..puzzle.sites.size {
+    @pending.has(island) or @bounds.is_same_at(old @bounds, puzzle, island)
   }
 }
 
 // Builds every bridge that an island needs, until there are none left.
 fn Solver.build_needed(edit self, puzzle: Puzzle) {
   proved require @bounds.is_sound(puzzle) and @can_be_followed(puzzle)
+  proved require every island in 0..puzzle.sites.size { @is_seen_to(puzzle, island) }
   claim @bounds.is_sound(puzzle) and @can_be_followed(puzzle) and @grade == old @grade
+  claim every island, lanes in puzzle.lanes_at { @bounds.is_settled(puzzle, island, lanes) }
 
   while @pending.pop() is some(island) {
-    invariant @bounds.is_sound(puzzle) and @can_be_followed(puzzle)
+    invariant every other in 0..puzzle.sites.size { @is_seen_to(puzzle, other) }
 
-    for lane in puzzle.lanes_at[island] {
+    for at, lane in puzzle.lanes_at[island] {
+      invariant @bounds.is_sound(puzzle) and @can_be_followed(puzzle)
+      invariant every other in 0..puzzle.sites.size {
+        other == island or @is_seen_to(puzzle, other)
+      }
+
+      invariant @pending.has(island)
+        or @bounds.is_settled(puzzle, island, puzzle.lanes_at[island][..at])
+
       needed = @bounds.needed(puzzle, island, lane)
       if needed > @bounds.fewest[lane] { @build(puzzle, lane, needed) }
     }
@@ -81,7 +121,12 @@ fn Solver.rule_out(edit self, puzzle: Puzzle, cut_off: CutOff) {
   proved require @grade == :hard
     and @can_be_followed(puzzle)
     and cut_off.can_be_seen(puzzle, @bounds)
+  proved require every island, lanes in puzzle.lanes_at {
+    @bounds.is_settled(puzzle, island, lanes)
+  }
+
   claim @bounds.is_sound(puzzle) and @can_be_followed(puzzle) and @grade == old @grade
+  claim every island in 0..puzzle.sites.size { @is_seen_to(puzzle, island) }
 
   lane = cut_off.lane
   @steps.push(:rule_out(cut_off))
@@ -90,6 +135,11 @@ fn Solver.rule_out(edit self, puzzle: Puzzle, cut_off: CutOff) {
   } else if cut_off.supposed == @bounds.most[lane] {
     @bounds.limit(lane, cut_off.supposed - 1)
     @revisit_ends(puzzle, lane)
+    prove every island in 0..puzzle.sites.size { @is_seen_to(puzzle, island) } by {
+      if not puzzle.lanes[lane].touches(island) {
+        stays_settled(puzzle, old @bounds, @bounds, island)
+      }
+    }
   } else {
     panic("an argument is only about a lane's fewest or most bridges")
   }
@@ -100,6 +150,7 @@ fn run(puzzle: Puzzle, grade: Grade, cut_off_lanes: [Size]) -> Attempt {
   proved require grade.uses_cut_offs or cut_off_lanes.is_empty()
   claim result.bounds.is_sound(puzzle)
   claim leads_to(puzzle, grade, result.steps, result.bounds.fewest)
+  claim if grade != :hard and not result.is_finished() { is_beyond(puzzle, grade) }
 
   var solver = Solver {
     grade,
@@ -116,6 +167,12 @@ fn run(puzzle: Puzzle, grade: Grade, cut_off_lanes: [Size]) -> Attempt {
     solver.rule_out(puzzle, cut_off)
   }
 
+  prove if grade != :hard and solver.bounds.fewest != solver.bounds.most {
+    is_beyond(puzzle, grade)
+  } by {
+    stall_is_real(puzzle, grade, solver.steps)
+  }
+
   Attempt { bounds: take solver.bounds, steps: take solver.steps }
 }
 
@@ -125,6 +182,7 @@ fn indexes(count: Size) -> List<Size> { List.filled_by(count, index => Size(inde
 pub fn solve(puzzle: Puzzle, grade: Grade) -> Attempt {
   claim result.bounds.is_sound(puzzle)
   claim leads_to(puzzle, grade, result.steps, result.bounds.fewest)
+  claim if grade != :hard and not result.is_finished() { is_beyond(puzzle, grade) }
 
   run(puzzle, grade, indexes(if grade.uses_cut_offs { puzzle.lanes.size } else { 0 }))
 }

@@ -1,4 +1,4 @@
-// How building changes what the marks leave room for.
+// How a change to some lanes affects the others.
 part of bounds
 
 // Only the lanes at the two ends lose room.
@@ -42,4 +42,11 @@ proof fn room_after_building(
   claim if not puzzle.lanes[lane].touches(island) {
     left_for(puzzle, drawn, island, other) == left_for(puzzle, marks.drawn, island, other)
   }
+}
+
+// An island only forces more bridges once one of its lanes has changed.
+pub proof fn stays_settled(puzzle: Puzzle, earlier: Bounds, later: Bounds, island: Int) {
+  require later.is_same_at(earlier, puzzle, island),
+    earlier.is_settled(puzzle, island, puzzle.lanes_at[island])
+  claim later.is_settled(puzzle, island, puzzle.lanes_at[island])
 }
