@@ -86,6 +86,7 @@ pub fn Bounds.is_open(self, lane: Size) -> Bool { @fewest[lane] != @most[lane] }
 
 pub fn Bounds.open_lanes(self) -> List<Size> {
   claim result.is_empty() == (@fewest == @most)
+  claim result == range_list(0, @fewest.size).filter(lane => @fewest[lane] != @most[lane])
 
   var open = List<Size>()
   for lane in 0..@fewest.size {

@@ -35,6 +35,9 @@ fn lowest_possible_grade(puzzle: Puzzle) -> Grade {
 // with `solve`, numbers that contradict each other can cause a panic.
 pub fn Graded.of(puzzle: Puzzle) -> Graded? {
   claim if result is some(graded) { graded.puzzle == puzzle }
+  claim if result is some(graded) and graded.grade == :hard {
+    graded.steps == without_detours(puzzle, solve(puzzle, :hard))
+  }
 
   grade = lowest_possible_grade(puzzle)
   attempt = solve(puzzle, grade)

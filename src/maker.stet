@@ -5,7 +5,7 @@ import ./geometry { Point, Sea }
 import ./graded { Graded }
 import ./network { Network, usual_island_count }
 import ./puzzle { Puzzle }
-import ./solver { Attempt, Grade, argued_lanes, solve, without_detours }
+import ./solver { Attempt, Grade, Step, argued_lanes, solve, without_detours }
 
 // A network is replaced if this many tries for each island don't make it any better. Most puzzles
 // come from the first or second network.
@@ -33,6 +33,26 @@ const flawless = Flaws { open_lanes: 0, dullness: 0 }
 // `trouble` has the islands around which a change is most likely to help.
 data Draft { network: Network, flaws: Flaws, trouble: List<Point> }
 
+// A third of the lanes are undecided when the grade's arguments stall.
+spec fn leaves_a_third(puzzle: Puzzle, grade: Grade) -> Bool {
+  3 * solve(puzzle, grade).bounds.open_lanes().size >= puzzle.lanes.size
+}
+
+// The notes are about two lanes or more, and six on the largest map, and there are ten at most.
+spec fn has_right_notes(sea: Sea, steps: [Step]) -> Bool {
+  argued_lanes(steps).size >= (if sea.width == sea.height == 26 { 6 } else { 2 })
+    and steps.count(step => step is :rule_out(_)) <= 10
+}
+
+spec fn deserves(sea: Sea, puzzle: Puzzle, grade: Grade) -> Bool {
+  match grade {
+    :easy => true
+    :medium => leaves_a_third(puzzle, :easy)
+    :hard => leaves_a_third(puzzle, :medium)
+      and has_right_notes(sea, without_detours(puzzle, solve(puzzle, :hard)))
+  }
+}
+
 fn reaches_every_edge(network: Network) -> Bool {
   [0, network.sea.width - 1].all(x => network.sites.any(site => site.x == x))
     and [0, network.sea.height - 1].all(y => network.sites.any(site => site.y == y))
@@ -53,6 +73,9 @@ fn cut_offs_amiss(sea: Sea, puzzle: Puzzle, finished: Attempt) -> Int {
 }
 
 fn Draft.of(take network: Network, grade: Grade) -> Draft {
+  claim result.network == old network
+  claim if result.flaws == flawless { deserves(result.network.sea, result.network.puzzle(), grade) }
+
   puzzle = network.puzzle()
   attempt = solve(puzzle, grade)
   open = attempt.bounds.open_lanes().map(lane => puzzle.lanes[lane].span(puzzle.sites))
@@ -89,9 +112,18 @@ fn Draft.changed(self, edit rng: Rng) -> Network? {
 
 // Keeps each change that does no harm, since a stall often takes more than one to clear.
 fn improve(edit rng: Rng, take network: Network, grade: Grade) -> Network? {
+  claim if result is some(found) {
+    found.sea == old network.sea and deserves(found.sea, found.puzzle(), grade)
+  }
+
   var draft = Draft.of(network, grade), fruitless = 0
   patience = tries_per_island * draft.network.sites.size
   while draft.flaws != flawless {
+    invariant draft.network.sea == old network.sea
+    invariant if draft.flaws == flawless {
+      deserves(draft.network.sea, draft.network.puzzle(), grade)
+    }
+
     if fruitless == patience { return none }
     fruitless += 1
     changed = draft.changed(edit rng) else continue
@@ -107,6 +139,10 @@ fn improve(edit rng: Rng, take network: Network, grade: Grade) -> Network? {
 // The same seed, size and grade always give the same puzzle.
 pub fn make(seed: Int, sea: Sea, grade: Grade) -> Graded {
   claim if succeeds { result.grade == grade }
+  claim if succeeds and grade == :medium { leaves_a_third(result.puzzle, :easy) }
+  claim if succeeds and grade == :hard {
+    leaves_a_third(result.puzzle, :medium) and has_right_notes(sea, result.steps)
+  }
 
   var rng = random.new(seed)
   for _ in 0..max_networks {

@@ -189,6 +189,11 @@ pub fn solve(puzzle: Puzzle, grade: Grade) -> Attempt {
 
 // The lanes that the steps make a cut-off argument about.
 pub fn argued_lanes(steps: [Step]) -> List<Size> {
+  claim every lane: Size {
+    result.count_of(lane)
+      == if steps.any(step => step is :rule_out(note) and note.lane == lane) { 1 } else { 0 }
+  }
+
   var lanes = List<Size>()
   for step in steps {
     if step is :rule_out(cut_off) { lanes.push_unique(cut_off.lane) }
