@@ -19,8 +19,8 @@ Build it with `stet build`, which writes tmp/main.
 | `-k`, `--key` | Where to save the key | no key |
 
 The same seed, grade and size make the same puzzle again. Most take well under a second, and an easy
-one on the largest map takes a few seconds. The exit code is 2 for a wrong option, and 1 if a page
-couldn't be saved or no puzzle was found.
+one on the largest map takes a few seconds. The exit code is 2 for a wrong option, such as a key that
+would replace the puzzle, and 1 if a page couldn't be saved or no puzzle was found.
 
 ## Grades
 The command grows a network, erases its bridges and tries to solve it. Where the solver stalls, it
@@ -33,18 +33,37 @@ adds or moves islands and tries again. A puzzle gets the lowest grade whose argu
 
 ## What's proved, and what isn't
 **Proved,** for every puzzle that's handed to the drawing code (src/graded.stet):
-- It has no solution but the key's, since none of the solver's arguments can rule out a solution.
-- It's called hard only if the solver stalls without cut-off groups, and medium or hard only if the
-  solver stalls on capacity alone.
+- It has no solution but its answer.
+- Its steps can be followed in order from a blank page, and they draw exactly that answer. Each
+  bridge is forced by the steps before it, using only the arguments of the puzzle's grade. For each
+  note, the supposed count would cut off the very group that the note has.
+- It's called hard only if no steps of capacity and crossings solve it, in any order, and medium or
+  hard only if no steps of capacity alone do. So the solver never gives up early on those arguments.
+
+src/reasoning.stet says what a step is, and shares no code with the solver except the puzzle's
+geometry. Such a step is proved never to be a guess: it's right for every solution.
+
+**Proved,** for every puzzle that the command makes (src/maker.stet):
+- When the solver stalls without a medium or hard puzzle's own argument, at least a third of the
+  routes are undecided.
+- A hard puzzle's steps have ten notes at most, on at least two routes, or six on a map of 26 by 26.
 
 **Checked on every run,** by a check that's proved to match the rules (src/solution.stet): the
 solution's bridges are single or double, run straight, never cross or pass over an island, give each
 island exactly its number, and connect every island. Each run also checks that the grade is the one
-that was asked for.
+that was asked for, and that the key won't replace the puzzle.
+
+**Where the proofs stop.** They're about the puzzle, its answer and its steps, and not the SVG that's
+drawn from them. They don't say that the search ends or succeeds, or that nothing panics. "Hard" is
+judged by the arguments above, so deeper trial and error might solve a hard puzzle without notes.
 
 **Only tested,** mostly against a plain model that shares no code with the program:
 - The definitions of "straight" and "passes over" that the proofs rest on (src/geometry.stet).
-- The pages show the puzzle and the solution that they were given.
-- The key's order can be followed, and its notes are true. The tests play it from the SVG.
-- A stall is real: the solver misses nothing that capacity or crossings would give.
-- The search finds a puzzle, and that puzzle fills its map.
+- The pages show the puzzle, the answer and the steps that they were given. The tests play the key
+  from its SVG, by its numbers, its orange marks, the words of its notes and the labels on its edges.
+- The map and the text lie on the page, the title stays clear of the ferry, and islands, labels,
+  numbers and the two lines of a double bridge keep apart. Text is measured in Helvetica's widths,
+  so a wider substitute font, or a title of unusually wide symbols, could still run over.
+- The search finds a puzzle, which fills its map and has no islands side by side. On sizes between
+  the smallest and the largest, the number of routes with notes rises with the map.
+- `--out` and `--key` are known to be one file through links, other spellings and redirection.
