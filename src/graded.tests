@@ -11,6 +11,21 @@ test "a puzzle gets the lowest grade that solves it" {
 
 test "a puzzle with two solutions gets no grade" { expect grade_of("3.3\n...\n3.3") is none }
 
+test "a puzzle that stalls the solver isn't hard if its numbers alone have one answer" {
+  diagram = """
+    2..2..2
+    .......
+    3.2.3.2
+    .......
+    3..1...
+    ..2.3..
+    1......
+    """
+  expect not solve(puzzle_of(diagram), :medium).is_finished()
+  expect solve(puzzle_of(diagram), :hard).is_finished()
+  expect grade_of(diagram) is none
+}
+
 test "islands that can't all be connected get no grade" {
   expect grade_of("1.1....\n.......\n....1.1") is none
 }

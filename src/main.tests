@@ -24,6 +24,13 @@ test "the printed puzzle has one solution, and the grade that it says" with scen
   })
 }
 
+test "a hard puzzle can't be settled by its numbers and crossings alone" with scenarios {
+  with_tool(() => {
+    svg = printed("--grade hard --seed 244 --width 7 --height 7")
+    expect Paper(printed_islands(svg)).completions().size > 1
+  })
+}
+
 test "the number on a page makes that page again, and another number doesn't" with scenarios {
   with_tool(() => {
     svg = printed("")

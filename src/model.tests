@@ -75,13 +75,17 @@ pub fn Paper.reached(self, start: Cell, is_open: fn(Int) -> Bool) -> Set<Cell> {
   reached
 }
 
-pub fn Paper.is_solved(self) -> Bool {
+// Every rule is kept, except perhaps that the islands are connected.
+fn Paper.is_complete(self) -> Bool {
   for i, count in @drawn {
     if count > 2 or (count > 0 and @is_blocked(i)) { return false }
   }
 
   @numbers.all((island, _) => @missing(island) == 0)
-    and @reached(@pairs[0].a, i => @drawn[i] > 0).size == @numbers.size
+}
+
+pub fn Paper.is_solved(self) -> Bool {
+  @is_complete() and @reached(@pairs[0].a, i => @drawn[i] > 0).size == @numbers.size
 }
 
 // The paper after every forced bridge has been drawn.
@@ -103,10 +107,11 @@ pub fn Paper.undecided(self, sees_crossings: Bool) -> Int {
   List.filled_by(@pairs.size, i => i).count(i => paper.spare(i, sees_crossings) > 0)
 }
 
-// Tries every count for each pair from `next` on.
-pub fn Paper.solutions(self, next: Int = 0) -> List<List<Int>> {
+// The ways to meet the numbers, connected or not. It tries every count for each pair from `next`
+// on.
+pub fn Paper.completions(self, next: Int = 0) -> List<List<Int>> {
   if next == @pairs.size {
-    return if @is_solved() { [@drawn] } else { [] }
+    return if @is_complete() { [@drawn] } else { [] }
   }
 
   var found = List<List<Int>>()
@@ -114,14 +119,24 @@ pub fn Paper.solutions(self, next: Int = 0) -> List<List<Int>> {
     var paper = copy self
     paper.drawn[next] = count
     paper.caps[next] = count
-    if paper.forced(next, true) == 0 { found.append(paper.solutions(next + 1)) }
+    if paper.forced(next, true) == 0 { found.append(paper.completions(next + 1)) }
   }
 
   found
+}
+
+pub fn Paper.solutions(self) -> List<List<Int>> {
+  @completions().filter(drawn => Paper { ..self, drawn }.is_solved())
 }
 
 test "the model counts solutions" {
   corners: List<Cell> = [(0, 0), (2, 0), (0, 2), (2, 2)]
   counts = [1, 2, 3, 4, 5].map(n => Paper(Map.of(corners, cell => (cell, n))).solutions().size)
   expect counts == [0, 1, 2, 1, 0]
+}
+
+test "the model also finds the ways to meet the numbers that leave islands apart" {
+  corners: List<Cell> = [(0, 0), (2, 0), (0, 2), (2, 2)]
+  counts = [1, 2, 3, 4, 5].map(n => Paper(Map.of(corners, cell => (cell, n))).completions().size)
+  expect counts == [2, 3, 2, 1, 0]
 }
