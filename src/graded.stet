@@ -2,7 +2,7 @@
 // puzzle that reaches them, however it was made.
 import ./puzzle { Puzzle }
 import ./reasoning { is_beyond, leads_to }
-import ./solution { follows_rules, is_solution }
+import ./solution { follows_rules, is_solution, needs_connecting }
 import ./solver { Grade, Step, solve, without_detours }
 
 pub type Graded {
@@ -22,6 +22,8 @@ pub type Graded {
   // A stall isn't just this solver's: no steps of a lower grade would solve the puzzle.
   claim if @grade == :hard { is_beyond(@puzzle, :medium) }
   claim if @grade != :easy { is_beyond(@puzzle, :easy) }
+  // Nor would any other argument solve a hard puzzle, unless it kept the map connected.
+  claim if @grade == :hard { needs_connecting(@puzzle) }
 
 fn stalls(puzzle: Puzzle, grade: Grade) -> Bool { not solve(puzzle, grade).is_finished() }
 

@@ -45,6 +45,16 @@ test "a plain solver stalls on just the grades that it should" (
   expect paper.stalls(sees_crossings: true) == (grade == :hard)
 }
 
+test "a puzzle has a second way to meet its numbers just when it's hard" (
+  seed: u32,
+  width: SmallSide,
+  height: SmallSide,
+  grade: Grade,
+) {
+  paper = paper_for(make(seed, Sea { width, height }, grade).puzzle)
+  expect (paper.completions().size > 1) == (grade == :hard)
+}
+
 test "the solver stalls on a raw network just when a plain one does" (seed: u32, side: SmallSide) {
   var rng = random.new(seed)
   puzzle = Network.grow(edit rng, Sea { width: side, height: side }).puzzle()

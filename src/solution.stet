@@ -6,11 +6,26 @@ import ./puzzle { Puzzle, are_crossed }
 pub const max_per_lane = 2
 
 pub spec fn is_solution(puzzle: Puzzle, bridges: [Int]) -> Bool {
+  is_complete(puzzle, bridges) and connects_all(puzzle, bridges)
+}
+
+// The bridges would be a solution, if only they didn't leave some islands apart.
+pub spec fn is_decoy(puzzle: Puzzle, bridges: [Int]) -> Bool {
+  is_complete(puzzle, bridges) and not connects_all(puzzle, bridges)
+}
+
+// No reasoning, however deep, can settle the puzzle without the rule that all islands are
+// connected.
+pub spec fn needs_connecting(puzzle: Puzzle) -> Bool {
+  any bridges: List<Int> { is_decoy(puzzle, bridges) }
+}
+
+// Every rule is kept, except perhaps that the islands are connected.
+spec fn is_complete(puzzle: Puzzle, bridges: [Int]) -> Bool {
   bridges.size == puzzle.lanes.size
     and (every count in bridges { 0 <= count <= 2 })
     and matches_numbers(puzzle, bridges)
     and has_no_crossing(puzzle, bridges)
-    and connects_all(puzzle, bridges)
 }
 
 pub spec fn matches_numbers(puzzle: Puzzle, bridges: [Int]) -> Bool {
