@@ -13,7 +13,8 @@
 2. Each island has exactly as many bridges as its number says.
 3. The solution connects every island.
 4. There is only one solution, and it's the one in the key.
-5. A puzzle is called hard only if the solver stalls without the argument about cut-off groups.
+5. A puzzle is called hard only if the solver stalls without the argument about cut-off groups,
+   and its numbers and crossings alone allow a wrong answer that leaves some islands apart.
 6. I can follow the key's numbers in order and never have to guess.
 
 ## Other rules

@@ -29,7 +29,8 @@ adds or moves islands and tries again. A puzzle gets the lowest grade whose argu
 - **Easy** needs only capacity: an island's other neighbors can't take all of its bridges.
 - **Medium** also needs blocked crossings: a bridge closes the routes that would cross it.
 - **Hard** also needs cut-off groups: a choice is wrong if it would strand some islands. The key
-  explains each of these in a note, and marks the next bridge's number in orange.
+  explains each of these in a note, and marks the next bridge's number in orange. A hard puzzle
+  always has a decoy, which meets every number without a crossing but leaves some islands apart.
 
 ## What's proved, and what isn't
 **Proved,** for every puzzle that's handed to the drawing code (src/graded.stet):
@@ -39,6 +40,7 @@ adds or moves islands and tries again. A puzzle gets the lowest grade whose argu
   note, the supposed count would cut off the very group that the note has.
 - It's called hard only if no steps of capacity and crossings solve it, in any order, and medium or
   hard only if no steps of capacity alone do. So the solver never gives up early on those arguments.
+- A hard puzzle has a decoy, so no reasoning can settle it without keeping the islands connected.
 
 src/reasoning.stet says what a step is, and shares no code with the solver except the puzzle's
 geometry. Such a step is proved never to be a guess: it's right for every solution.
@@ -54,8 +56,8 @@ island exactly its number, and connect every island. Each run also checks that t
 that was asked for, and that the key won't replace the puzzle.
 
 **Where the proofs stop.** They're about the puzzle, its answer and its steps, and not the SVG that's
-drawn from them. They don't say that the search ends or succeeds, or that nothing panics. "Hard" is
-judged by the arguments above, so deeper trial and error might solve a hard puzzle without notes.
+drawn from them. They don't say that the search ends or succeeds, or that nothing panics. "Medium" is
+judged by the arguments above, so deeper trial and error might solve one without using crossings.
 
 **Only tested,** mostly against a plain model that shares no code with the program:
 - The definitions of "straight" and "passes over" that the proofs rest on (src/geometry.stet).

@@ -1,5 +1,6 @@
-// Lets tests write a puzzle as a picture.
+// Lets tests write a puzzle as a picture, and copy one onto the model's paper.
 import ./geometry { Point }
+import ./model { Cell, Paper }
 import ./puzzle { Puzzle }
 
 // Each digit is an island, and any other character is sea.
@@ -14,4 +15,12 @@ pub fn puzzle_of(diagram: Str) -> Puzzle {
   }
 
   Puzzle(sites, counts)
+}
+
+pub fn cell(point: Point) -> Cell { (point.x, point.y) }
+
+pub fn paper_for(puzzle: Puzzle) -> Paper {
+  Paper(
+    Map.of_pairs(List.filled_by(puzzle.sites.size, i => (cell(puzzle.sites[i]), puzzle.counts[i])))
+  )
 }

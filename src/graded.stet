@@ -1,5 +1,6 @@
 // A puzzle that's fit to print. The pages take nothing else, so these claims hold for every
 // puzzle that reaches them, however it was made.
+import ./decoy { has_decoy }
 import ./puzzle { Puzzle }
 import ./reasoning { is_beyond, leads_to }
 import ./solution { follows_rules, is_solution, needs_connecting }
@@ -33,8 +34,9 @@ fn lowest_possible_grade(puzzle: Puzzle) -> Grade {
   :hard
 }
 
-// Returns none if the solver stalls even with all of its arguments, or ends with no solution. As
-// with `solve`, numbers that contradict each other can cause a panic.
+// Returns none if the solver stalls even with all of its arguments, ends with no solution, or
+// argues about cut-off groups where the numbers alone have one answer. As with `solve`, numbers
+// that contradict each other can cause a panic.
 pub fn Graded.of(puzzle: Puzzle) -> Graded? {
   claim if result is some(graded) { graded.puzzle == puzzle }
   claim if result is some(graded) and graded.grade == :hard {
@@ -45,6 +47,7 @@ pub fn Graded.of(puzzle: Puzzle) -> Graded? {
   attempt = solve(puzzle, grade)
   answer = attempt.bounds.fewest
   if not attempt.is_finished() or not follows_rules(puzzle, answer) { return none }
+  if grade == :hard and not has_decoy(puzzle) { return none }
 
   steps = if grade.uses_cut_offs { without_detours(puzzle, attempt) } else { attempt.steps }
   Graded { puzzle, grade, answer, steps }

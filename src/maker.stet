@@ -1,6 +1,7 @@
 // Makes a puzzle of a given grade, by growing a network and then adding or moving islands until the
 // solver is content. This only proposes puzzles: `Graded.of` decides whether one is right.
 import random { Rng }
+import ./decoy { has_decoy }
 import ./geometry { Point, Sea }
 import ./graded { Graded }
 import ./network { Network, usual_island_count }
@@ -84,11 +85,14 @@ fn Draft.of(take network: Network, grade: Grade) -> Draft {
     return Draft { network, flaws: Flaws { open_lanes: open.size, dullness: 0 }, trouble }
   }
 
-  dullness = match grade {
+  var dullness = match grade {
     :easy => 0
     :medium => lanes_too_easy(puzzle, :easy)
     :hard => lanes_too_easy(puzzle, :medium) + cut_offs_amiss(network.sea, puzzle, attempt)
   }
+
+  // This is a search, so it's left until nothing else is wrong.
+  if grade == :hard and dullness == 0 and not has_decoy(puzzle) { dullness = 1 }
 
   Draft { network, flaws: Flaws { open_lanes: 0, dullness }, trouble: puzzle.sites }
 }

@@ -1,16 +1,9 @@
 import random
+import ./diagrams { cell, paper_for }
 import ./geometry { Side }
-import ./model { Cell, Paper }
+import ./model { Paper }
 
 type SmallSide = Int where 7 <= it <= 10
-
-fn cell(point: Point) -> Cell { (point.x, point.y) }
-
-fn paper_for(puzzle: Puzzle) -> Paper {
-  Paper(
-    Map.of_pairs(List.filled_by(puzzle.sites.size, i => (cell(puzzle.sites[i]), puzzle.counts[i])))
-  )
-}
 
 // The answer, as the model would write it.
 fn answer_on(paper: Paper, graded: Graded) -> List<Int> {

@@ -14,8 +14,7 @@ pub spec fn is_decoy(puzzle: Puzzle, bridges: [Int]) -> Bool {
   is_complete(puzzle, bridges) and not connects_all(puzzle, bridges)
 }
 
-// No reasoning, however deep, can settle the puzzle without the rule that all islands are
-// connected.
+// Only the rule that the islands are connected can tell some wrong answer from a right one.
 pub spec fn needs_connecting(puzzle: Puzzle) -> Bool {
   any bridges: List<Int> { is_decoy(puzzle, bridges) }
 }
@@ -45,11 +44,16 @@ pub spec fn has_no_crossing(puzzle: Puzzle, bridges: [Int]) -> Bool {
 pub fn follows_rules(puzzle: Puzzle, bridges: [Int]) -> Bool {
   claim result == is_solution(puzzle, bridges)
 
+  keeps_local_rules(puzzle, bridges) and find_cut_off(puzzle, bridges) is none
+}
+
+pub fn keeps_local_rules(puzzle: Puzzle, bridges: [Int]) -> Bool {
+  claim result == is_complete(puzzle, bridges)
+
   bridges.size == puzzle.lanes.size
     and bridges.all(count => 0 <= count <= max_per_lane)
     and are_numbers_met(puzzle, bridges)
     and not is_any_crossed(puzzle, bridges)
-    and find_cut_off(puzzle, bridges) is none
 }
 
 fn are_numbers_met(puzzle: Puzzle, bridges: [Int]) -> Bool {
