@@ -22,6 +22,22 @@ test "a note names up to six islands, and counts a larger group" {
     == "having no bridge from W24 to W26 would cut off a group of 7 islands that includes W22, so there's at least one"
 }
 
+test "a note is about one group, even if the map would fall into three" {
+  // With no bridge from D2 to G2, the five islands around B4 are cut off from B2 and D2 as well.
+  puzzle = puzzle_of("""
+    3...2..
+    .2.2..2
+    2......
+    .3..2.3
+    .......
+    .3.3.1.
+    2.2...2
+    """)
+  notes = notes_for(Graded.of(puzzle) else panic("it's a hard puzzle"))
+  expect notes.map(note => note.text).filter(text => text.contains("no bridge from D2 to G2"))
+    == ["having no bridge from D2 to G2 would cut off B2 and D2, so there's at least one"]
+}
+
 test "the widest note stays 10 mm from the edge of the page" {
   svg = key_page(Heading { title: "", seed: 1 }, Sea { width: 26, height: 26 }, chain())
   line = elements(svg, "note")[0]
