@@ -93,7 +93,7 @@ fn test_count(puzzle: Puzzle, bounds: Bounds, lane: Size, supposed: Int) -> CutO
   claim if result is some(found) {
     every marks: Marks {
       if bounds.mirrors(puzzle, marks) {
-        marks.supposing(puzzle, lane, supposed).cuts_off(puzzle, found.group)
+        marks.supposing(puzzle, lane, supposed).isolates(puzzle, found.group)
       }
     }
   }

@@ -14,6 +14,17 @@ pub spec fn is_sealed(puzzle: Puzzle, bridges: [Int], group: [Bool]) -> Bool {
 // The group has some of the islands, but not all of them.
 pub spec fn is_partial(group: [Bool]) -> Bool { group.has(true) and group.has(false) }
 
+// The group's islands can all reach each other, so a sealed group has all of them or none.
+pub spec fn is_one_piece(puzzle: Puzzle, bridges: [Int], group: [Bool]) -> Bool {
+  every other: List<Bool> {
+    if is_sealed(puzzle, bridges, other) {
+      every island, is_member in group {
+        if is_member { are_on_one_side(group, other, island) }
+      }
+    }
+  }
+}
+
 // However the islands are split in two, a bridge joins the two parts.
 pub spec fn connects_all(puzzle: Puzzle, bridges: [Int]) -> Bool {
   every group: List<Bool> {

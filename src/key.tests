@@ -57,36 +57,38 @@ fn named_cell(svg: Str, name: Str) -> Cell {
 }
 
 // The paper after a reader pencils in a count, and then what that forces at the pair's two islands.
+// A note doesn't go on to what the penciled bridges would cross.
 fn supposing(paper: Paper, pair: Size, count: Int) -> Paper {
   var trial = copy paper
+  for i, drawn in paper.drawn { trial.caps[i] = drawn + paper.spare(i, true) }
   trial.drawn[pair] = count
   trial.caps[pair] = count
   for island in [paper.pairs[pair].a, paper.pairs[pair].b] {
     for other in paper.pairs_at(island) {
-      trial.drawn[other] += min(trial.forced_by(island, other, true), trial.spare(other, true))
+      trial.drawn[other] += min(trial.forced_by(island, other, false), trial.spare(other, false))
     }
   }
 
   trial
 }
 
-// The islands that a note says are cut off can't reach any others.
+// A reader who traces the open routes from an island in the note finds just the group that it
+// gives, and no smaller group is cut off.
 fn expect_cut_off(svg: Str, trial: Paper, group: Str) {
-  is_open = trial.pairs
-    .map(pair => trial.pair(pair.a, pair.b))
-    .map(i => trial.drawn[i] + trial.spare(i, true) > 0)
-  if group.cut_text(" that includes ") is (_, some(member)) {
-    size = int(between(group, "a group of ", " "))
-    expect size > 6 and trial.numbers.has(named_cell(svg, member))
-    expect trial.reached(named_cell(svg, member), i => is_open[i]).size <= size < trial.numbers.size
-  } else {
-    members = Set.of(group.replace(" and", ",").split_text(", ").map(name => named_cell(svg, name)))
-    for member in members {
-      expect members.has_all(trial.reached(member, i => is_open[i]))
-    }
+  is_open = List.filled_by(trial.pairs.size, i => trial.drawn[i] + trial.spare(i, false) > 0)
+  (count, example) = group.cut_text(" that includes ")
+  names = (example else group).replace(" and", ",")
+  named = names.split_text(", ").map(name => named_cell(svg, name))
+  traced = trial.reached(named[0], i => is_open[i])
 
-    expect members.size <= 6 and members.all(member => trial.numbers.has(member))
-    expect members.size < trial.numbers.size
+  expect trial.numbers.has(named[0]) and traced.size < trial.numbers.size
+  expect trial.numbers.all(
+    (island, _) => trial.reached(island, i => is_open[i]).size >= traced.size
+  )
+  if example is none {
+    expect traced == Set.of(named) and traced.size == named.size <= 6
+  } else {
+    expect traced.size == int(between(count, "a group of ", " ")) and traced.size > 6
   }
 }
 
@@ -154,6 +156,10 @@ test "each numbered bridge is forced by those before it, and together they solve
   grade: Grade,
 ) {
   expect_workable(key_for(seed, Sea { width, height }, grade), grade)
+}
+
+test "every note in a run of hard keys can be followed" {
+  expect_workable(key_for(each(0..300), Sea { width: 9, height: 9 }, :hard), :hard)
 }
 
 test "a key on the largest map can be followed too" {

@@ -3,7 +3,7 @@
 part proofs/never_guesses, proofs/stalls
 
 import ./cut_off { CutOff }
-import ./groups { is_partial, is_sealed }
+import ./groups { is_one_piece, is_partial, is_sealed }
 import ./puzzle { Puzzle, are_crossed }
 import ./solution { is_solution }
 import ./solver { Grade, Step }
@@ -112,6 +112,15 @@ pub spec fn Marks.cuts_off(self, puzzle: Puzzle, group: [Size]) -> Bool {
     }
 }
 
+// The group lists each island once, and is all that a reader finds by tracing from any of them.
+pub spec fn Marks.isolates(self, puzzle: Puzzle, group: [Size]) -> Bool {
+  require @fits(puzzle)
+
+  @cuts_off(puzzle, group)
+    and is_one_piece(puzzle, @capacities(puzzle), members(puzzle, group))
+    and every island in group { group.count_of(island) == 1 }
+}
+
 // For each island, whether it's in the group.
 pub spec fn members(puzzle: Puzzle, group: [Size]) -> [Bool] {
   range_list(0, puzzle.sites.size).map(island => group.any(member => member == island))
@@ -123,7 +132,7 @@ pub spec fn Marks.bears_out(self, puzzle: Puzzle, note: CutOff) -> Bool {
 
   note.lane < puzzle.lanes.size
     and (note.supposed == @drawn[note.lane] or note.supposed == @capacity(puzzle, note.lane))
-    and @supposing(puzzle, note.lane, note.supposed).cuts_off(puzzle, note.group)
+    and @supposing(puzzle, note.lane, note.supposed).isolates(puzzle, note.group)
 }
 
 // The step adds a bridge that one of the lane's islands or a note has forced, or it's a true note.
