@@ -26,7 +26,8 @@
 - A hard puzzle's key argues about cut-off groups on at least two routes, rising to six on the
   largest map. It has ten notes at most, so that they fit on the page.
 - A cut-off argument supposes a count for one route, and looks no further than the bridges that this
-  forces at that route's two islands. A note names up to six islands, and counts a larger group.
+  forces at that route's two islands. Its note is about the smallest group that's then cut off, which
+  may be a single island. It names up to six islands, and counts a larger group.
 - A double bridge has one number in the key if both bridges are found at once, and otherwise two.
 - A long title is set smaller, to stay clear of the ferry, and is never cut short. Its size comes
   from Helvetica's widths, with 1.1 em for any other letter and 1.3 em for any other symbol.

@@ -37,7 +37,8 @@ adds or moves islands and tries again. A puzzle gets the lowest grade whose argu
 - It has no solution but its answer.
 - Its steps can be followed in order from a blank page, and they draw exactly that answer. Each
   bridge is forced by the steps before it, using only the arguments of the puzzle's grade. For each
-  note, the supposed count would cut off the very group that the note has.
+  note, the supposed count would cut off the very group that the note has, and that group is one
+  piece, whose islands could still reach each other.
 - It's called hard only if no steps of capacity and crossings solve it, in any order, and medium or
   hard only if no steps of capacity alone do. So the solver never gives up early on those arguments.
 - A hard puzzle has a decoy, so no reasoning can settle it without keeping the islands connected.
@@ -63,6 +64,7 @@ judged by the arguments above, so deeper trial and error might solve one without
 - The definitions of "straight" and "passes over" that the proofs rest on (src/geometry.stet).
 - The pages show the puzzle, the answer and the steps that they were given. The tests play the key
   from its SVG, by its numbers, its orange marks, the words of its notes and the labels on its edges.
+- Where a choice would cut off several groups, its note is about the smallest.
 - The map and the text lie on the page, the title stays clear of the ferry, and islands, labels,
   numbers and the two lines of a double bridge keep apart. Text is measured in Helvetica's widths,
   so a wider substitute font, or a title of unusually wide symbols, could still run over.

@@ -2,7 +2,7 @@
 // reach the rest". It covers two 1s that would only join each other, a larger group that would use
 // up all of its numbers, and a group that has just one way out.
 import ./bounds { Bounds }
-import ./groups { find_cut_off }
+import ./groups { smallest_cut_off }
 import ./puzzle { Puzzle }
 import ./reasoning { Marks, members }
 
@@ -66,19 +66,16 @@ fn build_needed_at(edit bounds: Bounds, puzzle: Puzzle, island: Size) {
   }
 }
 
-// Each side of a split is cut off from the other, and the smaller one is easier to see.
-fn smaller_side(group: [Bool]) -> List<Size> {
-  claim every island in result { island < group.size }
-  claim (every island, is_member in group { result.has(island) == is_member })
-    or (every island, is_member in group { result.has(island) != is_member })
+fn islands_in(group: [Bool]) -> List<Size> {
+  claim every island in result { island < group.size and result.count_of(island) == 1 }
+  claim every island, is_member in group { result.has(island) == is_member }
 
-  side = group.count(is_member => is_member) * 2 <= group.size
   var islands = List<Size>()
   for island, is_member in group {
-    invariant every found in islands { found < island }
-    invariant every earlier in 0..island { islands.has(earlier) == (group[earlier] == side) }
+    invariant every found in islands { found < island and islands.count_of(found) == 1 }
+    invariant every earlier in 0..island { islands.has(earlier) == group[earlier] }
 
-    if is_member == side { islands.push(island) }
+    if is_member { islands.push(island) }
   }
 
   islands
@@ -99,9 +96,9 @@ fn test_count(puzzle: Puzzle, bounds: Bounds, lane: Size, supposed: Int) -> CutO
   }
 
   trial = suppose(puzzle, bounds, lane, supposed)
-  group = try find_cut_off(puzzle, trial.most)
+  group = try smallest_cut_off(puzzle, trial.most)
 
-  CutOff { lane, supposed, group: smaller_side(group) }
+  CutOff { lane, supposed, group: islands_in(group) }
 }
 
 // Returns the argument with the smallest group, among those that rule out the fewest or the most

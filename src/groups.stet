@@ -25,6 +25,10 @@ pub spec fn is_one_piece(puzzle: Puzzle, bridges: [Int], group: [Bool]) -> Bool 
   }
 }
 
+spec fn is_cut_off(puzzle: Puzzle, bridges: [Int], group: [Bool]) -> Bool {
+  is_partial(group) and is_sealed(puzzle, bridges, group) and is_one_piece(puzzle, bridges, group)
+}
+
 // However the islands are split in two, a bridge joins the two parts.
 pub spec fn connects_all(puzzle: Puzzle, bridges: [Int]) -> Bool {
   every group: List<Bool> {
@@ -88,10 +92,32 @@ spec fn are_on_one_side(group: [Bool], other: [Bool], start: Size) -> Bool {
 // Returns a group that's cut off from the other islands, or none if they're all connected.
 pub fn find_cut_off(puzzle: Puzzle, bridges: [Int]) -> List<Bool>? {
   require bridges.size == puzzle.lanes.size
-  claim if result is some(group) { is_partial(group) and is_sealed(puzzle, bridges, group) }
+  claim if result is some(group) { is_cut_off(puzzle, bridges, group) }
   claim if result is none { connects_all(puzzle, bridges) }
 
   if puzzle.sites.is_empty() { return none }
   group = group_around(puzzle, bridges, 0)
   if group.has(false) { group } else { none }
+}
+
+fn headcount(group: [Bool]) -> Int { group.count(is_member => is_member) }
+
+// If the islands fall into several groups, returns the smallest, which is the easiest to see.
+pub fn smallest_cut_off(puzzle: Puzzle, bridges: [Int]) -> List<Bool>? {
+  require bridges.size == puzzle.lanes.size
+  claim if result is some(group) { is_cut_off(puzzle, bridges, group) }
+
+  var smallest = try find_cut_off(puzzle, bridges)
+  var is_seen = copy smallest
+  for island in 0..puzzle.sites.size {
+    if is_seen[island] { continue }
+    group = group_around(puzzle, bridges, island)
+    for other, is_member in group {
+      if is_member { is_seen[other] = true }
+    }
+
+    if headcount(group) < headcount(smallest) { smallest = group }
+  }
+
+  smallest
 }
