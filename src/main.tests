@@ -105,6 +105,14 @@ test "a wrong option exits with 2, and prints no page" with scenarios {
   })
 }
 
+test "a key that's named like the puzzle's missing folder isn't said to overwrite it"
+    with scenarios {
+  with_tool(() => {
+    result = run_command("--out june/puzzle.svg --key june")
+    expect result.exit_code == 1 and result.stderr.contains("no such file or folder")
+  })
+}
+
 test "a page that can't be saved exits with 1" with scenarios {
   option = each("--out", "--key")
   with_tool(() => {
