@@ -65,6 +65,19 @@ test "the key can't overwrite the puzzle" with scenarios {
   })
 }
 
+test "two names are refused just when they're the same file, however they're spelled"
+    with scenarios {
+  names = ["a", "ab", "a/b", "a/b/c", "b/a"]
+  (out, key_out) = (names[each(0..5)], names[each(0..5)])
+  spelling = each("", "./", "/here/")
+  with_tool(() => {
+    result = run_command("-s 1 --width 7 --height 7 --out {out} --key {spelling}{key_out}")
+    expect (result.exit_code == 2) == (out == key_out)
+    expect result.stderr.contains("would overwrite") == (out == key_out)
+    expect (result.exit_code == 0) == (out != key_out and not "{out}{key_out}".contains("/"))
+  })
+}
+
 test "the key can't overwrite the puzzle on a disk that ignores case" with scenarios {
   with_tool(() => {
     main_host().edit_disk(disk => disk.ignores_case = true)
