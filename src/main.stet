@@ -31,10 +31,12 @@ fn would_overwrite(key_out: Path, out: Path?) -> Bool {
   existing = io.stat(key_out)
   saved = out else return existing?.kind == :file and io.is_same_file(key_out, "/dev/stdout")
   if existing is not none { return io.is_same_file(key_out, saved) }
+  if io.stat(saved) is not none { return false }
 
   // Unlike `is_same_file`, `is_within` also compares files that don't exist yet. But it doesn't
   // follow a link to such a file, and a save does.
-  io.stat(saved) is none and io.is_within(resolve_link(saved), resolve_link(key_out))
+  (first, second) = (resolve_link(saved), resolve_link(key_out))
+  io.is_within(first, second) and io.is_within(second, first)
 }
 
 fn refuse_key(out: Path?) -> u8 {
