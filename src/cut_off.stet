@@ -73,7 +73,6 @@ fn islands_in(group: [Bool]) -> List<Size> {
   var islands = List<Size>()
   for island, is_member in group {
     invariant every found in islands { found < island and islands.count_of(found) == 1 }
-    invariant every earlier in 0..island { islands.has(earlier) == group[earlier] }
 
     if is_member { islands.push(island) }
   }

@@ -135,6 +135,8 @@ fn Solver.rule_out(edit self, puzzle: Puzzle, cut_off: CutOff) {
   } else if cut_off.supposed == @bounds.most[lane] {
     @bounds.limit(lane, cut_off.supposed - 1)
     @revisit_ends(puzzle, lane)
+
+    // Only this lane has changed, so the islands that aren't at its ends are still settled.
     prove every island in 0..puzzle.sites.size { @is_seen_to(puzzle, island) } by {
       if not puzzle.lanes[lane].touches(island) {
         stays_settled(puzzle, old @bounds, @bounds, island)

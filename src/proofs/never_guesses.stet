@@ -65,6 +65,7 @@ proof fn nothing_is_cut_off(puzzle: Puzzle, marks: Marks, group: [Size], bridges
   require is_solution(puzzle, bridges), marks.allows(puzzle, bridges)
   claim not marks.cuts_off(puzzle, group)
 
+  // The solution has a bridge out of every group, and that lane's capacity has to allow it.
   prove every lane in 0..puzzle.lanes.size { bridges[lane] <= marks.capacity(puzzle, lane) } by {
     capacity_is_right(puzzle, marks, lane, bridges)
   }
