@@ -3,7 +3,14 @@
 ## Open questions
 - **How many grades are there?** The spec only defines hard. There are three here, one for each of
   the solver's arguments: easy needs only capacity, medium also needs blocked crossings, and hard
-  also needs cut-off groups.
+  also needs cut-off groups. The spec's "harder grades depend on keeping the whole map connected" is
+  true of hard alone, and could instead mean that there should be a second such grade.
+- **May a note stand in for counting?** In about one hard key in six, some note's choice would also
+  leave an island short of its number, as when the group is a single island. The note is true, and
+  counts toward the key's routes. Leaving such notes out would make every note about connection.
+- **Does the text have to fit in every font?** The pages name Helvetica and Arial, and embed
+  neither. A title that's mostly very wide characters, such as ‱ or ⟹, runs into the ferry. Only a
+  font that's shipped with the pages, or text that's stretched to a set width, would rule that out.
 - **How large is a map?** The spec gives no size. A side is 7 to 26 cells here: a smaller map has
   little room for a hard puzzle, and a larger one makes the key too small to read on an A4 page.
 

@@ -41,7 +41,6 @@ adds or moves islands and tries again. A puzzle gets the lowest grade whose argu
   piece, whose islands could still reach each other.
 - It's called hard only if no steps of capacity and crossings solve it, in any order, and medium or
   hard only if no steps of capacity alone do. So the solver never gives up early on those arguments.
-- A hard puzzle has a decoy, so no reasoning can settle it without keeping the islands connected.
 
 src/reasoning.stet says what a step is, and shares no code with the solver except the puzzle's
 geometry. Such a step is proved never to be a guess: it's right for every solution.
@@ -53,8 +52,10 @@ geometry. Such a step is proved never to be a guess: it's right for every soluti
 
 **Checked on every run,** by a check that's proved to match the rules (src/solution.stet): the
 solution's bridges are single or double, run straight, never cross or pass over an island, give each
-island exactly its number, and connect every island. Each run also checks that the grade is the one
-that was asked for, and that the key won't replace the puzzle.
+island exactly its number, and connect every island. A hard puzzle is only let through once
+that check has found a decoy for it, so no reasoning can settle it without keeping the islands
+connected. Each run also checks that the grade is the one that was asked for, and that the key won't
+replace the puzzle.
 
 **Where the proofs stop.** They're about the puzzle, its answer and its steps, and not the SVG that's
 drawn from them. They don't say that the search ends or succeeds, or that nothing panics. "Medium" is
@@ -67,7 +68,8 @@ judged by the arguments above, so deeper trial and error might solve one without
 - Where a choice would cut off several groups, its note is about the smallest.
 - The map and the text lie on the page, the title stays clear of the ferry, and islands, labels,
   numbers and the two lines of a double bridge keep apart. Text is measured in Helvetica's widths,
-  so a wider substitute font, or a title of unusually wide symbols, could still run over.
+  so a wider substitute font, or a title of unusually wide characters, could still run over.
 - The search finds a puzzle, which fills its map and has no islands side by side. On sizes between
   the smallest and the largest, the number of routes with notes rises with the map.
+- The search for a decoy misses none.
 - `--out` and `--key` are known to be one file through links, other spellings and redirection.
