@@ -1,8 +1,9 @@
 // The command, which reads its options, makes a puzzle, and prints or saves its pages.
 import cli
-import file_details { resolve_link }
 import io
+import ./files { Place }
 import ./geometry { Sea, Side }
+import ./issue { Issue }
 import ./key
 import ./maker
 import ./page { Heading }
@@ -17,6 +18,7 @@ data Options {
   title: Text = "Bridges",  // the page's heading
   out: cli.File?,           // save the puzzle here, and don't print it
   key: cli.File?,           // save the solution here, with its bridges numbered
+  save: cli.File?,          // keep the puzzle here as text
 }
 
 Options is cli.Cli {
@@ -26,52 +28,53 @@ Options is cli.Cli {
 // A random seed is kept short, since it's printed as the puzzle's number.
 const random_seeds = 1_000_000
 
-// Whether saving the key would replace the puzzle, which is printed if there's no `out`.
-fn would_overwrite(key_out: Path, out: Path?) -> Bool {
-  existing = io.stat(key_out)
-  saved = out else return existing?.kind == :file and io.is_same_file(key_out, "/dev/stdout")
-  if existing is not none { return io.is_same_file(key_out, saved) }
-  if io.stat(saved) is not none { return false }
+type Output = saved_puzzle | puzzle_page | key_page
 
-  // Unlike `is_same_file`, `is_within` also compares files that don't exist yet. But it doesn't
-  // follow a link to such a file, and a save does.
-  (first, second) = (resolve_link(saved), resolve_link(key_out))
-  io.is_within(first, second) and io.is_within(second, first)
-}
+// What the run writes, in order.
+fn Options.outputs(self) -> List<(Output, Place)> {
+  var outputs = List<(Output, Place)>()
+  if @save is some(file) {
+    outputs.push((:saved_puzzle, Place { name: "--save", path: file.path() }))
+  }
 
-fn refuse_key(out: Path?) -> u8 {
-  cli.report(
-    if out is none {
-      cli.invalid("bridges", "--key would overwrite the printed puzzle")
-    } else {
-      cli.invalid("bridges", "--key would overwrite --out")
-    }
-  )
+  name: LogLine = if @out is none { "the printed puzzle" } else { "--out" }
+  outputs.push((:puzzle_page, Place { name, path: @out?.path() }))
+  if @key is some(file) {
+    outputs.push((:key_page, Place { name: "--key", path: file.path() }))
+  }
+
+  outputs
 }
 
 fn run(options: Options) -> u8 {
-  out = options.out?.path()
-  key_out = options.key?.path()
-
-  if key_out is some(path) and would_overwrite(path, out) { return refuse_key(out) }
+  outputs = options.outputs()
+  places = outputs.map(((_, place)) => place)
+  files.expect_apart(places)
 
   sea = Sea { width: options.width, height: options.height }
-  heading = Heading { title: options.title, seed: options.seed else Random.below(random_seeds) }
-  graded = maker.make(heading.seed, sea, options.grade) catch _ {
-    return io.report(1, "bridges: no puzzle was found with seed {heading.seed}, so try another")
+  number = options.seed else Random.below(random_seeds)
+  graded = maker.make(number, sea, options.grade) catch _ {
+    return io.report(1, "bridges: no puzzle was found with seed {number}, so try another")
   }
 
-  io.save_or_print(out, add => add(page.puzzle_page(heading, sea, graded)))
-  if key_out is some(path) {
-    // Where the disk ignores case, two names are only seen to be one file once it exists.
-    if would_overwrite(path, out) { return refuse_key(out) }
-    io.save_or_print(key_out, add => add(key.key_page(heading, sea, graded)))
-  }
+  issue = Issue { number, sea, graded }
+  heading = Heading { title: options.title, seed: issue.number }
+  texts = outputs.map(((output, _)) => match output {
+    :saved_puzzle => issue.file_text()
+    :puzzle_page => page.puzzle_page(heading, issue.sea, issue.graded)
+    :key_page => key.key_page(heading, issue.sea, issue.graded)
+  })
+
+  files.write_all(places, texts)
 
   0
 }
 
 fn main() -> u8 {
-  options = cli.read<Options>("bridges") catch e { return cli.report(e) }
-  run(options) catch e { io.report(1, "bridges: {e}") }
+  run(cli.read<Options>("bridges")) catch e {
+    match e {
+      cli.Error(wrong) => cli.report(wrong)
+      io.Error(trouble) => io.report(1, "bridges: {trouble}")
+    }
+  }
 }

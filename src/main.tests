@@ -133,3 +133,38 @@ test "a page that can't be saved exits with 1" with scenarios {
     expect result.exit_code == 1 and result.stderr.contains("no such file or folder")
   })
 }
+
+const options_42 = "--grade hard --seed 42 --width 9 --height 7"
+
+const file_42 =
+  "No. 42\n3.5.2.3.2\n.........\n3.4......\n....1.2.2\n..1......\n2..2...1.\n.....2..3\n"
+
+test "--save keeps the puzzle as text, and leaves the page as it was" with scenarios {
+  with_tool(() => {
+    expect run_command("{options_42} --save 42.txt --out 42.svg") == CommandResult {}
+    expect read_file("42.txt") == file_42
+    expect read_file("42.svg") == printed(options_42)
+  })
+}
+
+test "no page is written if the puzzle can't be kept" with scenarios {
+  out = each("", "--out page.svg")
+  with_tool(() => {
+    result = run_command("--save missing/42.txt --key key.svg {out}")
+    expect result.exit_code == 1 and result.stdout == "" and result.stderr.contains("missing")
+    expect read_file("page.svg") is none and read_file("key.svg") is none
+  })
+}
+
+test "a page can't overwrite the kept puzzle" with scenarios {
+  option = each("--out", "--key")
+  with_tool(() => {
+    result = run_command("--save 42.txt {option} ./42.txt")
+    expect result.exit_code == 2 and result.stderr.contains("{option} would overwrite --save")
+    expect result.stdout == "" and read_file("42.txt") is none
+
+    main_host().edit_disk(disk => disk.ignores_case = true)
+    expect run_command("{options_42} --save 42.txt {option} 42.TXT").exit_code == 2
+    expect read_file("42.txt") == file_42
+  })
+}

@@ -1,0 +1,53 @@
+// Writes a run's files, and keeps them from replacing each other.
+import cli
+import file_details { resolve_link }
+import io
+
+// A file that the run uses, and what messages call it. With no path, it's standard output.
+pub data Place { name: LogLine, path: Path? }
+
+fn is_printed_to(path: Path) -> Bool {
+  io.stat(path)?.kind == :file and io.is_same_file(path, "/dev/stdout")
+}
+
+fn are_one_file(first: Path, second: Path) -> Bool {
+  if io.stat(first) is not none { return io.is_same_file(first, second) }
+  if io.stat(second) is not none { return false }
+
+  // Unlike `is_same_file`, `is_within` also compares files that don't exist yet. But it doesn't
+  // follow a link to such a file, and a save does.
+  (a, b) = (resolve_link(first), resolve_link(second))
+  io.is_within(a, b) and io.is_within(b, a)
+}
+
+fn Place.would_overwrite(self, other: Place) -> Bool {
+  match (@path, other.path) {
+    (some(path), some(other_path)) => are_one_file(path, other_path)
+    (some(path), none) | (none, some(path)) => is_printed_to(path)
+    (none, none) => false
+  }
+}
+
+fn refuse_overwriting(output: Place, others: [Place]) {
+  for other in others {
+    if output.would_overwrite(other) {
+      fail cli.invalid("bridges", "{output.name} would overwrite {other.name}")
+    }
+  }
+}
+
+// Fails with a wrong option if an output would replace an earlier one.
+pub fn expect_apart(outputs: [Place]) {
+  for index, output in outputs { refuse_overwriting(output, outputs[..index]) }
+}
+
+// Writes each output's text in turn, and stops at the first that fails.
+pub fn write_all(outputs: [Place], texts: [Text]) {
+  require outputs.size == texts.size
+
+  for index, output in outputs {
+    // Where the disk ignores case, two names are only seen to be one file once it exists.
+    refuse_overwriting(output, outputs[..index])
+    io.save_or_print(output.path, add => add(texts[index]))
+  }
+}
