@@ -1,6 +1,8 @@
 // Lets tests write a puzzle as a picture, and copy one onto the model's paper.
-import ./geometry { Point }
+import random
+import ./geometry { Point, Sea }
 import ./model { Cell, Paper }
+import ./network { Network }
 import ./puzzle { Puzzle }
 
 // Each digit is an island, and any other character is sea.
@@ -15,6 +17,24 @@ pub fn puzzle_of(diagram: Str) -> Puzzle {
   }
 
   Puzzle(sites, counts)
+}
+
+// A puzzle such as a person might type: a small network's, in which up to two bridges that needn't
+// fit have been added or taken away, and perhaps one number is mistyped.
+pub fn rough_puzzle(seed: Int) -> Puzzle {
+  var rng = random.new(seed)
+  grown = Network.grow(edit rng, Sea { width: 7, height: 8 }).puzzle()
+  var counts = grown.counts
+  for _ in 0..rng.below(3) {
+    lane = rng.choice(grown.lanes) else panic("a network has a bridge")
+    change = if counts[lane.from] > 1 and counts[lane.to] > 1 { -1 } else { 1 }
+    counts[lane.from] += change
+    counts[lane.to] += change
+  }
+
+  if rng.chance(0.2) { counts[rng.below(counts.size)] = rng.between(1, 8) }
+
+  Puzzle(grown.sites, counts)
 }
 
 pub fn cell(point: Point) -> Cell { (point.x, point.y) }

@@ -35,8 +35,7 @@ fn lowest_possible_grade(puzzle: Puzzle) -> Grade {
 }
 
 // Returns none if the solver stalls even with all of its arguments, ends with no solution, or
-// argues about cut-off groups where the numbers alone have one answer. As with `solve`, numbers
-// that contradict each other can cause a panic.
+// argues about cut-off groups where the numbers alone have one answer.
 pub fn Graded.of(puzzle: Puzzle) -> Graded? {
   claim if result is some(graded) { graded.puzzle == puzzle }
   claim if result is some(graded) and graded.grade == :hard {

@@ -9,6 +9,10 @@ pub spec fn is_solution(puzzle: Puzzle, bridges: [Int]) -> Bool {
   is_complete(puzzle, bridges) and connects_all(puzzle, bridges)
 }
 
+pub spec fn is_unsolvable(puzzle: Puzzle) -> Bool {
+  every bridges: List<Int> { not is_solution(puzzle, bridges) }
+}
+
 // The bridges would be a solution, if only they didn't leave some islands apart.
 pub spec fn is_decoy(puzzle: Puzzle, bridges: [Int]) -> Bool {
   is_complete(puzzle, bridges) and not connects_all(puzzle, bridges)

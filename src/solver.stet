@@ -3,7 +3,7 @@ import ./bounds { Bounds, stays_settled }
 import ./cut_off { CutOff, simplest_cut_off }
 import ./puzzle { Puzzle }
 import ./reasoning { is_beyond, is_workable, leads_to, marks_after, stall_is_real }
-import ./solution { is_solution }
+import ./solution { is_solution, is_unsolvable }
 
 // Each grade allows the arguments of those before it, and one more. Easy has only capacity.
 pub table Grade | label: Str | uses_crossings: Bool | uses_cut_offs: Bool {
@@ -74,7 +74,7 @@ fn Solver.build(edit self, puzzle: Puzzle, lane: Size, count: Int) {
     if (old self).is_seen_to(puzzle, island) { @is_seen_to(puzzle, island) }
   }
 
-  if count > @bounds.most[lane] { panic("the solver was given a puzzle that has no solution") }
+  if count > @bounds.most[lane] { panic("a lane is only given bridges that it has room for") }
   @steps.push(:build(lane, count))
   @bounds.build(puzzle, lane, count)
   if @grade.uses_crossings {
@@ -91,12 +91,17 @@ fn Solver.build(edit self, puzzle: Puzzle, lane: Size, count: Int) {
   }
 }
 
-// Builds every bridge that an island needs, until there are none left.
-fn Solver.build_needed(edit self, puzzle: Puzzle) {
+// Builds every bridge that an island needs, until there are none left. Stops and returns false if
+// there's no room for one.
+fn Solver.build_needed(edit self, puzzle: Puzzle) -> Bool {
   proved require @bounds.is_sound(puzzle) and @can_be_followed(puzzle)
   proved require every island in 0..puzzle.sites.size { @is_seen_to(puzzle, island) }
   claim @bounds.is_sound(puzzle) and @can_be_followed(puzzle) and @grade == old @grade
-  claim every island, lanes in puzzle.lanes_at { @bounds.is_settled(puzzle, island, lanes) }
+  claim if result {
+    every island, lanes in puzzle.lanes_at { @bounds.is_settled(puzzle, island, lanes) }
+  } else {
+    is_unsolvable(puzzle)
+  }
 
   while @pending.pop() is some(island) {
     invariant every other in 0..puzzle.sites.size { @is_seen_to(puzzle, other) }
@@ -111,9 +116,12 @@ fn Solver.build_needed(edit self, puzzle: Puzzle) {
         or @bounds.is_settled(puzzle, island, puzzle.lanes_at[island][..at])
 
       needed = @bounds.needed(puzzle, island, lane)
+      if needed > @bounds.most[lane] { return false }
       if needed > @bounds.fewest[lane] { @build(puzzle, lane, needed) }
     }
   }
+
+  true
 }
 
 fn Solver.rule_out(edit self, puzzle: Puzzle, cut_off: CutOff) {
@@ -164,7 +172,7 @@ fn run(puzzle: Puzzle, grade: Grade, cut_off_lanes: [Size]) -> Attempt {
     // No step rules out a solution, so if the bounds close in on one, there's no other.
     invariant solver.bounds.is_sound(puzzle)
 
-    solver.build_needed(puzzle)
+    if not solver.build_needed(puzzle) { break }
     cut_off = simplest_cut_off(puzzle, solver.bounds, cut_off_lanes) else break
     solver.rule_out(puzzle, cut_off)
   }
@@ -172,7 +180,7 @@ fn run(puzzle: Puzzle, grade: Grade, cut_off_lanes: [Size]) -> Attempt {
   prove if grade != :hard and solver.bounds.fewest != solver.bounds.most {
     is_beyond(puzzle, grade)
   } by {
-    stall_is_real(puzzle, grade, solver.steps)
+    if not is_unsolvable(puzzle) { stall_is_real(puzzle, grade, solver.steps) }
   }
 
   Attempt { bounds: take solver.bounds, steps: take solver.steps }
@@ -180,7 +188,7 @@ fn run(puzzle: Puzzle, grade: Grade, cut_off_lanes: [Size]) -> Attempt {
 
 fn indexes(count: Size) -> List<Size> { List.filled_by(count, index => Size(index)) }
 
-// Goes as far as the grade's arguments can. The puzzle has to have a solution, or several.
+// Goes as far as the grade's arguments can, or until an island can't have its number.
 pub fn solve(puzzle: Puzzle, grade: Grade) -> Attempt {
   claim result.bounds.is_sound(puzzle)
   claim leads_to(puzzle, grade, result.steps, result.bounds.fewest)

@@ -1,4 +1,4 @@
-import ./diagrams { puzzle_of }
+import ./diagrams { puzzle_of, rough_puzzle }
 
 test "capacity alone solves a chain, working along it" {
   attempt = solve(puzzle_of("1.3.4.2"), :easy)
@@ -33,4 +33,13 @@ test "a cut-off group gets past a stall that crossings don't" {
   attempt = solve(puzzle, :hard)
   expect attempt.is_finished() and attempt.bounds.fewest == [0, 1, 1, 1]
   expect attempt.steps.has(:rule_out(CutOff { lane: 0, supposed: 1, group: [0, 1] }))
+}
+
+test "the solver stops at an island that can't have its number" {
+  expect solve(puzzle_of("1.4.2"), each(Grade.all)).steps == [:build(0, 1), :build(1, 2)]
+}
+
+test "numbers that contradict each other never overfill a lane" (seed: u32, grade: Grade) {
+  bounds = solve(rough_puzzle(seed), grade).bounds
+  for lane, fewest in bounds.fewest { expect 0 <= fewest <= bounds.most[lane] <= 2 }
 }
