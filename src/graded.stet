@@ -1,8 +1,8 @@
 // A puzzle that's fit to print. The pages take nothing else, so these claims hold for every
 // puzzle that reaches them, however it was made.
-import ./decoy { has_decoy }
 import ./puzzle { Puzzle }
 import ./reasoning { is_beyond, leads_to }
+import ./search { has_decoy }
 import ./solution { follows_rules, is_solution, needs_connecting }
 import ./solver { Grade, Step, solve, without_detours }
 

@@ -1,11 +1,11 @@
 // Makes a puzzle of a given grade, by growing a network and then adding or moving islands until the
 // solver is content. This only proposes puzzles: `Graded.of` decides whether one is right.
 import random { Rng }
-import ./decoy { has_decoy }
 import ./geometry { Point, Sea }
 import ./graded { Graded }
 import ./network { Network, usual_island_count }
 import ./puzzle { Puzzle }
+import ./search { has_decoy }
 import ./solver { Attempt, Grade, Step, argued_lanes, solve, without_detours }
 
 // A network is replaced if this many tries for each island don't make it any better. Most puzzles
