@@ -1,10 +1,15 @@
 // A puzzle that's fit to print. The pages take nothing else, so these claims hold for every
 // puzzle that reaches them, however it was made.
+import ./bounds { Bounds }
 import ./puzzle { Puzzle }
 import ./reasoning { is_beyond, leads_to }
-import ./search { has_decoy }
+import ./refusal { Refusal }
+import ./search { max_passes, search }
 import ./solution { follows_rules, is_solution, needs_connecting }
 import ./solver { Grade, Step, solve, without_detours }
+
+// The key has room to explain this many cut-off arguments.
+pub const max_notes = 10
 
 pub type Graded {
   pub readonly puzzle: Puzzle,
@@ -25,6 +30,7 @@ pub type Graded {
   claim if @grade != :easy { is_beyond(@puzzle, :easy) }
   // Nor would any other argument solve a hard puzzle, unless it kept the map connected.
   claim if @grade == :hard { needs_connecting(@puzzle) }
+  claim @steps.count(step => step is :rule_out(_)) <= 10
 
 fn stalls(puzzle: Puzzle, grade: Grade) -> Bool { not solve(puzzle, grade).is_finished() }
 
@@ -34,20 +40,45 @@ fn lowest_possible_grade(puzzle: Puzzle) -> Grade {
   :hard
 }
 
-// Returns none if the solver stalls even with all of its arguments, ends with no solution, or
-// argues about cut-off groups where the numbers alone have one answer.
-pub fn Graded.of(puzzle: Puzzle) -> Graded? {
-  claim if result is some(graded) { graded.puzzle == puzzle }
-  claim if result is some(graded) and graded.grade == :hard {
-    graded.steps == without_detours(puzzle, solve(puzzle, :hard))
+// Fails with a Refusal if the puzzle isn't fit to print. `passes` limits any search that it takes.
+pub fn Graded.of(puzzle: Puzzle, passes: Int = max_passes) -> Graded {
+  claim if succeeds { result.puzzle == puzzle }
+  claim if succeeds and result.grade == :hard {
+    result.steps == without_detours(puzzle, solve(puzzle, :hard))
   }
 
   grade = lowest_possible_grade(puzzle)
   attempt = solve(puzzle, grade)
+  if not attempt.is_finished() { fail reason_for_stall(puzzle, attempt.bounds, passes) }
   answer = attempt.bounds.fewest
-  if not attempt.is_finished() or not follows_rules(puzzle, answer) { return none }
-  if grade == :hard and not has_decoy(puzzle) { return none }
+  if not follows_rules(puzzle, answer) { fail Refusal.no_solution }
 
   steps = if grade.uses_cut_offs { without_detours(puzzle, attempt) } else { attempt.steps }
+  if steps.count(step => step is :rule_out(_)) > max_notes {
+    fail Refusal.no_grade(:too_many_notes)
+  }
+
+  if grade == :hard {
+    decoys = search(puzzle, :decoys, Bounds(puzzle), passes)
+    if decoys.found.is_empty() {
+      fail if decoys.is_all { Refusal.no_grade(:no_decoy) } else { Refusal.undecided }
+    }
+  }
+
   Graded { puzzle, grade, answer, steps }
+}
+
+// Why a puzzle is refused, when all of the solver's arguments only got as far as `bounds`.
+fn reason_for_stall(puzzle: Puzzle, bounds: Bounds, passes: Int) -> Refusal {
+  solutions = search(puzzle, :solutions, bounds, passes)
+  if solutions.found is [first, second, ..] {
+    for index, lane in puzzle.lanes {
+      if first[index] != second[index] { return :several_solutions(lane.span(puzzle.sites)) }
+    }
+
+    panic("a search never finds the same solution twice")
+  }
+
+  if not solutions.is_all { return :undecided }
+  if solutions.found.is_empty() { :no_solution } else { :no_grade(:solver_stalls) }
 }

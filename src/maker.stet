@@ -2,7 +2,7 @@
 // solver is content. This only proposes puzzles: `Graded.of` decides whether one is right.
 import random { Rng }
 import ./geometry { Point, Sea }
-import ./graded { Graded }
+import ./graded { Graded, max_notes }
 import ./network { Network, usual_island_count }
 import ./puzzle { Puzzle }
 import ./search { has_decoy }
@@ -15,9 +15,6 @@ const max_networks = 1000
 
 // How far an added or moved island may be from where the trouble is, in each direction.
 const reach = 3
-
-// The key has room to explain this many cut-off arguments.
-const max_cut_offs = 10
 
 pub type NoPuzzleFound {}
 
@@ -68,7 +65,7 @@ fn lanes_too_easy(puzzle: Puzzle, grade_below: Grade) -> Int {
 fn cut_offs_amiss(sea: Sea, puzzle: Puzzle, finished: Attempt) -> Int {
   steps = without_detours(puzzle, finished)
   too_few = 2 + usual_island_count(sea) / 30 - argued_lanes(steps).size
-  too_many = steps.count(step => step is :rule_out(_)) - max_cut_offs
+  too_many = steps.count(step => step is :rule_out(_)) - max_notes
 
   max(too_few, 0) + max(too_many, 0)
 }
@@ -153,8 +150,7 @@ pub fn make(seed: Int, sea: Sea, grade: Grade) -> Graded {
     grown = Network.grow(edit rng, sea)
     if not reaches_every_edge(grown) { continue }  // Changes seldom fill a bare edge.
     network = improve(edit rng, grown, grade) else continue
-    graded =
-      Graded.of(network.puzzle()) else panic("the solver finished a network's puzzle wrongly")
+    graded = Graded.of(network.puzzle()) catch _ { panic("a flawless puzzle was refused") }
     if graded.grade != grade { panic("a flawless puzzle has the wrong grade") }
     return graded
   }

@@ -12,7 +12,7 @@ pub data Note { before: Int, text: Text }
 
 pub fn column_name(x: Int) -> Text { "{Char(u8(Int('A') + x))}" }
 
-fn name(site: Point) -> Text { "{column_name(site.x)}{site.y + 1}" }
+pub fn name(site: Point) -> Text { "{column_name(site.x)}{site.y + 1}" }
 
 fn describe_group(members: [Point], near: Point) -> Text {
   if members.size > max_named_islands {

@@ -8,7 +8,7 @@ import ./reading { attribute, elements, float }
 // A chain from W10 to W26, whose islands have the widest names that there are.
 fn chain() -> Graded {
   rows = [1, 2, 2, 2, 2, 2, 2, 2, 1].map(count => "{".".repeat(22)}{count}")
-  Graded.of(puzzle_of(".\n".repeat(9) + rows.join("\n.\n"))) else panic("a chain is easy")
+  Graded.of(puzzle_of(".\n".repeat(9) + rows.join("\n.\n")))
 }
 
 fn note_about(supposed: Int, group_size: Int) -> Text {
@@ -33,7 +33,7 @@ test "a note is about one group, even if the map would fall into three" {
     .3.3.1.
     2.2...2
     """)
-  notes = notes_for(Graded.of(puzzle) else panic("it's a hard puzzle"))
+  notes = notes_for(Graded.of(puzzle))
   expect notes.map(note => note.text).filter(text => text.contains("no bridge from D2 to G2"))
     == ["having no bridge from D2 to G2 would cut off B2 and D2, so there's at least one"]
 }
