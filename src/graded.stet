@@ -30,7 +30,7 @@ pub type Graded {
   claim if @grade != :easy { is_beyond(@puzzle, :easy) }
   // Nor would any other argument solve a hard puzzle, unless it kept the map connected.
   claim if @grade == :hard { needs_connecting(@puzzle) }
-  claim @steps.count(step => step is :rule_out(_)) <= 10
+  claim if @grade == :hard { @steps.count(step => step is :rule_out(_)) <= 10 }
 
 fn stalls(puzzle: Puzzle, grade: Grade) -> Bool { not solve(puzzle, grade).is_finished() }
 
@@ -44,7 +44,7 @@ fn lowest_possible_grade(puzzle: Puzzle) -> Grade {
 pub fn Graded.of(puzzle: Puzzle, passes: Int = max_passes) -> Graded {
   claim if succeeds { result.puzzle == puzzle }
   claim if succeeds and result.grade == :hard {
-    result.steps == without_detours(puzzle, solve(puzzle, :hard))
+    result.steps == without_detours(puzzle, solve(puzzle, :hard)).steps
   }
 
   grade = lowest_possible_grade(puzzle)
@@ -53,19 +53,19 @@ pub fn Graded.of(puzzle: Puzzle, passes: Int = max_passes) -> Graded {
   answer = attempt.bounds.fewest
   if not follows_rules(puzzle, answer) { fail Refusal.no_solution }
 
-  steps = if grade.uses_cut_offs { without_detours(puzzle, attempt) } else { attempt.steps }
-  if steps.count(step => step is :rule_out(_)) > max_notes {
-    fail Refusal.no_grade(:too_many_notes)
+  if grade != :hard {
+    return Graded { puzzle, grade, answer, steps: attempt.steps }
   }
 
-  if grade == :hard {
-    decoys = search(puzzle, :decoys, Bounds(puzzle), passes)
-    if decoys.found.is_empty() {
-      fail if decoys.is_all { Refusal.no_grade(:no_decoy) } else { Refusal.undecided }
-    }
-  }
+  key = without_detours(puzzle, attempt)
+  notes = if key.is_done { key.steps.count(step => step is :rule_out(_)) } else { key.vital_lanes }
+  if notes > max_notes { fail Refusal.no_grade(:too_many_notes) }
 
-  Graded { puzzle, grade, answer, steps }
+  decoys = search(puzzle, :decoys, Bounds(puzzle), passes)
+  if decoys.found.is_empty() and decoys.is_all { fail Refusal.no_grade(:no_decoy) }
+  if decoys.found.is_empty() or not key.is_done { fail Refusal.undecided }
+
+  Graded { puzzle, grade, answer, steps: key.steps }
 }
 
 // Why a puzzle is refused, when all of the solver's arguments only got as far as `bounds`.

@@ -47,7 +47,7 @@ spec fn deserves(sea: Sea, puzzle: Puzzle, grade: Grade) -> Bool {
     :easy => true
     :medium => leaves_a_third(puzzle, :easy)
     :hard => leaves_a_third(puzzle, :medium)
-      and has_right_notes(sea, without_detours(puzzle, solve(puzzle, :hard)))
+      and has_right_notes(sea, without_detours(puzzle, solve(puzzle, :hard)).steps)
   }
 }
 
@@ -63,11 +63,12 @@ fn lanes_too_easy(puzzle: Puzzle, grade_below: Grade) -> Int {
 
 // A hard puzzle should need the cut-off argument in several places, and more on a larger map.
 fn cut_offs_amiss(sea: Sea, puzzle: Puzzle, finished: Attempt) -> Int {
-  steps = without_detours(puzzle, finished)
+  reworked = without_detours(puzzle, finished)
+  steps = reworked.steps
   too_few = 2 + usual_island_count(sea) / 30 - argued_lanes(steps).size
   too_many = steps.count(step => step is :rule_out(_)) - max_notes
 
-  max(too_few, 0) + max(too_many, 0)
+  max(too_few, 0) + max(too_many, 0) + if reworked.is_done { 0 } else { 1 }
 }
 
 fn Draft.of(take network: Network, grade: Grade) -> Draft {

@@ -212,22 +212,33 @@ pub fn argued_lanes(steps: [Step]) -> List<Size> {
   lanes
 }
 
+// Each note can take a trial of every lane that may be argued about. This many trials take about
+// two seconds on the largest map, and are only needed if the solver argued about some 100 lanes.
+pub const max_trials = 1_000_000
+
+// `is_done` is false if the trials ran out, so that some detours may be left. `vital_lanes` counts
+// those that the solver stalled without. It would stall with fewer lanes too, so their notes stay.
+pub data Reworked { steps: List<Step>, is_done: Bool, vital_lanes: Int }
+
 // When the solver stalls it makes any cut-off argument that it can, and some lead nowhere. This
-// returns the steps of a finished attempt, reworked so that every lane that's argued about matters.
-pub fn without_detours(puzzle: Puzzle, finished: Attempt) -> List<Step> {
+// reworks the steps of a finished attempt, so that every lane that's argued about matters.
+pub fn without_detours(puzzle: Puzzle, finished: Attempt, trials: Int = max_trials) -> Reworked {
   claim every answer: List<Int> {
     if is_solution(puzzle, answer) and leads_to(puzzle, :hard, finished.steps, answer) {
-      leads_to(puzzle, :hard, result, answer)
+      leads_to(puzzle, :hard, result.steps, answer)
     }
   }
 
-  var steps = finished.steps
+  var steps = finished.steps, trials_left = trials, vital_lanes = 0
   for lane in argued_lanes(finished.steps).reversed() {
     lanes = argued_lanes(steps)
     if not lanes.has(lane) { continue }
+    if trials_left <= 0 { return Reworked { steps, is_done: false, vital_lanes } }
+
     shorter = run(puzzle, :hard, cut_off_lanes: lanes.filter(other => other != lane))
-    if shorter.is_finished() { steps = take shorter.steps }
+    trials_left -= lanes.size * shorter.steps.count(step => step is :rule_out(_))
+    if shorter.is_finished() { steps = take shorter.steps } else { vital_lanes += 1 }
   }
 
-  steps
+  Reworked { steps, is_done: true, vital_lanes }
 }
