@@ -1,7 +1,38 @@
-// Writes a run's files, and keeps them from replacing each other.
+// Reads and writes a run's files, and keeps them from replacing each other.
 import cli
 import file_details { resolve_link }
 import io
+import tasks
+import ./graded { Graded }
+import ./issue { Issue }
+import ./puzzle_file { Mistake, Reading }
+import ./refusal { Refusal }
+
+// No file may take ten seconds, even a pipe that never ends, and judging it takes some of them.
+const reading_time = 3s
+
+// A puzzle file that can't be used.
+pub data Refused { file: Text, reason: Text }
+
+// Reads a puzzle file, and judges it.
+pub fn read_issue(path: Path, name: Str) -> Issue {
+  var reading = Reading()
+  {
+    tasks.limit_waits(reading_time, () => io.open(path).read_with(piece => reading.add(piece)))
+    file = reading.finish()
+    Issue { number: file.number, sea: file.sea, graded: Graded.of(file.puzzle) }
+  } catch e {
+    fail match e {
+      io.Error(trouble) if trouble.reason is :busy | :canceled => Refused {
+        file: name,
+        reason: "it's busy, or didn't end within {reading_time}",
+      }
+      io.Error(trouble) => Refused { file: name, reason: "{trouble.reason}" }
+      Mistake(mistake) => Refused { file: name, reason: "line {mistake.line}: {mistake.problem}" }
+      Refusal(refusal) => Refused { file: name, reason: refusal.message() }
+    }
+  }
+}
 
 // A file that the run uses, and what messages call it. With no path, it's standard output.
 pub data Place { name: LogLine, path: Path? }
@@ -36,9 +67,12 @@ fn refuse_overwriting(output: Place, others: [Place]) {
   }
 }
 
-// Fails with a wrong option if an output would replace an earlier one.
-pub fn expect_apart(outputs: [Place]) {
-  for index, output in outputs { refuse_overwriting(output, outputs[..index]) }
+// Fails with a wrong option if an output would replace an input, or an earlier output.
+pub fn expect_apart(inputs: [Place], outputs: [Place]) {
+  for index, output in outputs {
+    refuse_overwriting(output, inputs)
+    refuse_overwriting(output, outputs[..index])
+  }
 }
 
 // Writes each output's text in turn, and stops at the first that fails.

@@ -1,7 +1,8 @@
 // The command, which reads its options, makes a puzzle, and prints or saves its pages.
 import cli
 import io
-import ./files { Place }
+import system { unquoted_line }
+import ./files { Place, Refused }
 import ./geometry { Sea, Side }
 import ./issue { Issue }
 import ./key
@@ -11,14 +12,15 @@ import ./solver { Grade }
 
 // Makes a bridge-building puzzle, as an A4 page in SVG.
 data Options {
-  grade: Grade = :medium,   // which arguments it takes to solve
-  width: Side = 11,         // the map's columns
-  height: Side = 11,        // the map's rows
-  seed: Size?,              // the puzzle's number, which is random if it's left out
-  title: Text = "Bridges",  // the page's heading
-  out: cli.File?,           // save the puzzle here, and don't print it
-  key: cli.File?,           // save the solution here, with its bridges numbered
-  save: cli.File?,          // keep the puzzle here as text
+  grade: Grade?,     // which arguments it takes to solve, medium by default
+  width: Side?,      // the map's columns, 11 by default
+  height: Side?,     // the map's rows, 11 by default
+  seed: Size?,       // the puzzle's number, which is random if it's left out
+  title: Text?,      // the page's heading, Bridges by default
+  out: cli.File?,    // save the puzzle here, and don't print it
+  key: cli.File?,    // save the solution here, with its bridges numbered
+  save: cli.File?,   // keep the puzzle here as text
+  check: cli.File?,  // just judge this puzzle file, and print its grade and its answer
 }
 
 Options is cli.Cli {
@@ -27,6 +29,16 @@ Options is cli.Cli {
 
 // A random seed is kept short, since it's printed as the puzzle's number.
 const random_seeds = 1_000_000
+
+const usual_side: Side = 11
+
+fn Options.shapes_puzzle(self) -> Bool {
+  @grade is not none or @width is not none or @height is not none or @seed is not none
+}
+
+fn Options.shapes_pages(self) -> Bool {
+  @title is not none or @out is not none or @key is not none or @save is not none
+}
 
 type Output = saved_puzzle | puzzle_page | key_page
 
@@ -46,19 +58,38 @@ fn Options.outputs(self) -> List<(Output, Place)> {
   outputs
 }
 
+fn check(path: Path, name: Str) {
+  files.expect_apart(
+    [Place { name: "--check", path }],
+    [Place { name: "the printed answer", path: none }],
+  )
+
+  report = files.read_issue(path, name).report()
+  io.with_stdout(add => add(report))
+}
+
 fn run(options: Options) -> u8 {
+  if options.check is some(file) {
+    if options.shapes_puzzle() or options.shapes_pages() {
+      fail cli.invalid("bridges", "--check takes no other option")
+    }
+
+    check(file.path(), file.text())
+    return 0
+  }
+
   outputs = options.outputs()
   places = outputs.map(((_, place)) => place)
-  files.expect_apart(places)
+  files.expect_apart([], places)
 
-  sea = Sea { width: options.width, height: options.height }
+  sea = Sea { width: options.width else usual_side, height: options.height else usual_side }
   number = options.seed else Random.below(random_seeds)
-  graded = maker.make(number, sea, options.grade) catch _ {
+  graded = maker.make(number, sea, options.grade else :medium) catch _ {
     return io.report(1, "bridges: no puzzle was found with seed {number}, so try another")
   }
 
   issue = Issue { number, sea, graded }
-  heading = Heading { title: options.title, seed: issue.number }
+  heading = Heading { title: options.title else "Bridges", seed: issue.number }
   texts = outputs.map(((output, _)) => match output {
     :saved_puzzle => issue.file_text()
     :puzzle_page => page.puzzle_page(heading, issue.sea, issue.graded)
@@ -74,6 +105,7 @@ fn main() -> u8 {
   run(cli.read<Options>("bridges")) catch e {
     match e {
       cli.Error(wrong) => cli.report(wrong)
+      Refused(refused) => io.report(1, "bridges: {refused.file}: {unquoted_line(refused.reason)}")
       io.Error(trouble) => io.report(1, "bridges: {trouble}")
     }
   }

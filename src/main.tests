@@ -168,3 +168,79 @@ test "a page can't overwrite the kept puzzle" with scenarios {
     expect read_file("42.txt") == file_42
   })
 }
+
+const ring = "No. 7\r\n.......\r\n.2...2.\r\n.......\r\n.......\r\n.2...2.\r\n.......\r\n......."
+
+test "--check prints a puzzle's grade and its answer" with scenarios {
+  with_tool(() => {
+    write_file("42.txt", file_42)
+    expect printed("--check 42.txt") == """
+      No. 42: hard, 9 by 7, 16 islands
+      3=5-2-3-2
+      |.H...|.|
+      3-4...|.|
+      |.|.1-2.2
+      |.1.....|
+      2--2---1|
+      .....2==3
+
+      """
+  })
+}
+
+test "--check accepts a typed puzzle that the maker would find dull" with scenarios {
+  with_tool(() => {
+    write_file("ring.txt", ring)
+    expect printed("--check ring.txt")
+      == "No. 7: hard, 7 by 7, 4 islands\n.......\n.2---2.\n.|...|.\n.|...|.\n.2---2.\n.......\n.......\n"
+  })
+}
+
+test "--check takes no other option, even one that's given its default" with scenarios {
+  other = each(
+    "-g medium",
+    "--width 11",
+    "--height 11",
+    "-s 7",
+    "--title Bridges",
+    "-o x",
+    "-k x",
+    "--save x",
+  )
+  with_tool(() => {
+    write_file("ring.txt", ring)
+    result = run_command("--check ring.txt {other}")
+    expect result.exit_code == 2 and result.stdout == "" and read_file("x") is none
+  })
+}
+
+// A file, and the reason that it's refused.
+const bad_files: List<(Text, Text)> = [
+  (
+    "No. 8\n3.....3\n.......\n.......\n.......\n.......\n.......\n3.....3\n",
+    "several solutions, whose bridges differ between A1 and G1",
+  ),
+  ("No. 9\n1.....1\n.......\n.......\n.......\n.......\n.......\n1.....1\n", "no solution"),
+  ("No. 244\n2..2..2\n.......\n3.2.3.2\n.......\n3..1...\n..2.3..\n1......\n", "no grade"),
+  ("No. 10\n2.....2\n1......\n.......\n.......\n.......\n.......\n1.....2\n", "line 3"),
+]
+
+test "a refused file is named with its reason, and nothing is printed or written" with scenarios {
+  options = "--check"
+  (text, reason) = bad_files[each(0..bad_files.size)]
+  with_tool(() => {
+    write_file("bad.txt", text)
+    result = run_command("{options} bad.txt")
+    expect result.exit_code == 1 and result.stdout == ""
+    expect result.stderr.starts_with("bridges: bad.txt: {reason}")
+    expect read_file("s") is none and read_file("k") is none
+  })
+}
+
+test "a file that can't be read is named" with scenarios {
+  option = "--check"
+  with_tool(() => {
+    expect run_command("{option} 41.txt")
+      == CommandResult { exit_code: 1, stderr: "bridges: 41.txt: no such file or folder\n" }
+  })
+}
