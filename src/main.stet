@@ -6,7 +6,7 @@ import ./files { Place, Refused }
 import ./geometry { Sea, Side }
 import ./issue { Issue }
 import ./key
-import ./maker
+import ./maker { NoPuzzleFound }
 import ./page { Heading }
 import ./solver { Grade }
 
@@ -20,6 +20,7 @@ data Options {
   out: cli.File?,    // save the puzzle here, and don't print it
   key: cli.File?,    // save the solution here, with its bridges numbered
   save: cli.File?,   // keep the puzzle here as text
+  from: cli.File?,   // take the puzzle and its number from this file
   check: cli.File?,  // just judge this puzzle file, and print its grade and its answer
 }
 
@@ -37,7 +38,19 @@ fn Options.shapes_puzzle(self) -> Bool {
 }
 
 fn Options.shapes_pages(self) -> Bool {
-  @title is not none or @out is not none or @key is not none or @save is not none
+  @title is not none
+    or @out is not none
+    or @key is not none
+    or @save is not none
+    or @from is not none
+}
+
+// The puzzle files that the run reads.
+fn Options.inputs(self) -> List<Place> {
+  var inputs = List<Place>()
+  if @from is some(file) { inputs.push(Place { name: "--from", path: file.path() }) }
+
+  inputs
 }
 
 type Output = saved_puzzle | puzzle_page | key_page
@@ -68,27 +81,34 @@ fn check(path: Path, name: Str) {
   io.with_stdout(add => add(report))
 }
 
-fn run(options: Options) -> u8 {
+// The page's own puzzle, which is read or made.
+fn Options.issue(self) -> Issue {
+  if @from is some(file) { return files.read_issue(file.path(), file.text()) }
+
+  sea = Sea { width: @width else usual_side, height: @height else usual_side }
+  number = @seed else Random.below(random_seeds)
+  Issue { number, sea, graded: maker.make(number, sea, @grade else :medium) }
+}
+
+fn run(options: Options) {
   if options.check is some(file) {
     if options.shapes_puzzle() or options.shapes_pages() {
       fail cli.invalid("bridges", "--check takes no other option")
     }
 
     check(file.path(), file.text())
-    return 0
+    return
+  }
+
+  if options.from is not none and options.shapes_puzzle() {
+    fail cli.invalid("bridges", "--from can't be given with --grade, --seed, --width or --height")
   }
 
   outputs = options.outputs()
   places = outputs.map(((_, place)) => place)
-  files.expect_apart([], places)
+  files.expect_apart(options.inputs(), places)
 
-  sea = Sea { width: options.width else usual_side, height: options.height else usual_side }
-  number = options.seed else Random.below(random_seeds)
-  graded = maker.make(number, sea, options.grade else :medium) catch _ {
-    return io.report(1, "bridges: no puzzle was found with seed {number}, so try another")
-  }
-
-  issue = Issue { number, sea, graded }
+  issue = options.issue()
   heading = Heading { title: options.title else "Bridges", seed: issue.number }
   texts = outputs.map(((output, _)) => match output {
     :saved_puzzle => issue.file_text()
@@ -97,16 +117,18 @@ fn run(options: Options) -> u8 {
   })
 
   files.write_all(places, texts)
-
-  0
 }
 
 fn main() -> u8 {
   run(cli.read<Options>("bridges")) catch e {
-    match e {
+    return match e {
       cli.Error(wrong) => cli.report(wrong)
       Refused(refused) => io.report(1, "bridges: {refused.file}: {unquoted_line(refused.reason)}")
+      NoPuzzleFound(search) =>
+        io.report(1, "bridges: no puzzle was found with seed {search.seed}, so try another")
       io.Error(trouble) => io.report(1, "bridges: {trouble}")
     }
   }
+
+  0
 }

@@ -3,6 +3,8 @@ import server/scenarios { CommandResult, main_host, read_file, run_command, writ
 import ./model { Paper }
 import ./reading { between, elements, printed_islands }
 
+type SmallSide = Int where 7 <= it <= 12
+
 fn with_tool(scene: fn()) { scenarios.run(main, autostart: false, scene) }
 
 fn printed(arguments: Str) -> Text {
@@ -206,6 +208,7 @@ test "--check takes no other option, even one that's given its default" with sce
     "-o x",
     "-k x",
     "--save x",
+    "--from ring.txt",
   )
   with_tool(() => {
     write_file("ring.txt", ring)
@@ -226,7 +229,7 @@ const bad_files: List<(Text, Text)> = [
 ]
 
 test "a refused file is named with its reason, and nothing is printed or written" with scenarios {
-  options = "--check"
+  options = each("--check", "--save s --key k --from")
   (text, reason) = bad_files[each(0..bad_files.size)]
   with_tool(() => {
     write_file("bad.txt", text)
@@ -238,9 +241,55 @@ test "a refused file is named with its reason, and nothing is printed or written
 }
 
 test "a file that can't be read is named" with scenarios {
-  option = "--check"
+  option = each("--check", "--from")
   with_tool(() => {
     expect run_command("{option} 41.txt")
       == CommandResult { exit_code: 1, stderr: "bridges: 41.txt: no such file or folder\n" }
+  })
+}
+
+test "a kept puzzle gives the same page, key and file again" (
+  seed: Size,
+  width: SmallSide,
+  height: SmallSide,
+  grade: Grade,
+) with scenarios {
+  with_tool(() => {
+    made = "-s {seed} -g {grade} --width {width} --height {height}"
+    svg = printed("{made} --title Ferries --save 1.txt --key 1.svg")
+    expect printed("--from 1.txt --title Ferries --save 2.txt --key 2.svg") == svg
+    expect read_file("2.txt") == read_file("1.txt") and read_file("2.svg") == read_file("1.svg")
+  })
+}
+
+test "a typed puzzle is printed with its number and its grade, and is kept tidily" with scenarios {
+  with_tool(() => {
+    write_file("ring.txt", ring)
+    svg = printed("--from ring.txt --save tidy.txt")
+    expect svg.contains("Hard · No. 7 · 7 × 7")
+    expect printed_islands(svg) == Map.of([(1, 1), (5, 1), (1, 4), (5, 4)], cell => (cell, 2))
+    expect read_file("tidy.txt") == ring.replace("\r", "") + "\n"
+  })
+}
+
+test "--from takes no option that would make a puzzle" with scenarios {
+  other = each("-g medium", "--width 11", "--height 11", "-s 7")
+  with_tool(() => {
+    write_file("ring.txt", ring)
+    result = run_command("--from ring.txt {other}")
+    expect result.exit_code == 2 and result.stdout == ""
+  })
+}
+
+test "nothing can overwrite a file that's read" with scenarios {
+  input = "--from"
+  output = each("--save", "--out", "--key")
+  name = each("ring.txt", "./ring.txt", "RING.txt")
+  with_tool(() => {
+    main_host().edit_disk(disk => disk.ignores_case = true)
+    write_file("ring.txt", ring)
+    result = run_command("{input} ring.txt {output} {name}")
+    expect result.exit_code == 2 and result.stderr.contains("{output} would overwrite {input}")
+    expect result.stdout == "" and read_file("ring.txt") == ring
   })
 }

@@ -16,7 +16,7 @@ const max_networks = 1000
 // How far an added or moved island may be from where the trouble is, in each direction.
 const reach = 3
 
-pub type NoPuzzleFound {}
+pub data NoPuzzleFound { seed: Int }
 
 // What's wrong with a puzzle. The first field matters most.
 data Flaws {
@@ -156,5 +156,5 @@ pub fn make(seed: Int, sea: Sea, grade: Grade) -> Graded {
     return graded
   }
 
-  fail NoPuzzleFound {}
+  fail NoPuzzleFound { seed }
 }
