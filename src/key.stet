@@ -3,7 +3,7 @@ import markup
 import ./geometry { Point, Sea, Span }
 import ./graded { Graded }
 import ./notes { Note, column_name, notes_for }
-import ./page { Heading, cell, ink }
+import ./page { Heading, cell }
 
 const badge_color = "#1f7396"
 const noted_badge_color = "#c2410c"
@@ -20,20 +20,6 @@ fn step_numbers(graded: Graded) -> List<List<Int>> {
   }
 
   numbers
-}
-
-fn bridges(span: Span, count: Int) -> Html {
-  var html: Html = ""
-  for index in 0..count {
-    offset = 22 * index - 11 * (count - 1)
-    (dx, dy) = if span.is_across() { (0, offset) } else { (offset, 0) }
-    html.add("""
-      <line class="bridge" x1="{span.from.x * cell + dx}" y1="{span.from.y * cell + dy}" x2="{span.to.x * cell + dx}" y2="{span.to.y * cell + dy}" stroke="{ink}" stroke-width="7"/>
-
-      """)
-  }
-
-  html
 }
 
 // The badges sit halfway along the bridge, one above the other if there are two. They take up less
@@ -78,7 +64,7 @@ pub fn key_page(heading: Heading, sea: Sea, graded: Graded) -> Text {
   var map: Html = if notes.is_empty() { "" } else { coordinates(sea) }
   for index, lane in puzzle.lanes {
     span = lane.span(puzzle.sites)
-    map.add(bridges(span, graded.answer[index]))
+    map.add(page.bridges(span, graded.answer[index]))
     map.add(badges(span, numbers[index], notes))
   }
 

@@ -1,10 +1,13 @@
 // These tests measure what's drawn, and check that it's on the page and that nothing covers it.
+import ./diagrams { puzzle_of }
 import ./geometry { Sea, Side }
+import ./graded { Graded }
+import ./issue { Issue }
 import ./key { key_page }
 import ./lettering { text_width }
 import ./maker
 import ./page { Heading, puzzle_page, sheet }
-import ./reading { attribute, between, elements, float, labels, position, words }
+import ./reading { attribute, between, elements, float, labels, maps, position, words }
 import ./solver { Grade }
 
 type SmallSide = Int where 7 <= it <= 12
@@ -61,21 +64,28 @@ fn centered(element: Str, size: F64, x: F64) -> Area {
 // The sea, in the map's units.
 fn water(svg: Str) -> Area { rectangle(between(svg, `text-anchor="middle">`, "/>")) }
 
-// The sea, the title and the lines of text are all on the page, and apart from each other.
-fn expect_page_in_order(svg: Str) {
+fn scale(map: Str) -> F64 { float(between(map, "scale(", ")")) }
+
+fn water_on_page(map: Str) -> Area {
+  [x, y] = between(map, "(", ")").split(' ').map(word => float(word)) else panic("no position")
+  water(map).placed(x, y, scale(map))
+}
+
+// The seas, the title and the lines of text are all on the page, and apart from each other.
+fn expect_page_in_order(svg: Str, map_count: Int = 1) {
   expect attribute(svg, "viewBox") == "0 0 210 297"
   expect attribute(svg, "width") == "210mm" and attribute(svg, "height") == "297mm"
 
-  [map] = svg.lines().filter(line => line.contains(" scale(")) else panic("no map")
-  [x, y] = between(map, "(", ")").split(' ').map(word => float(word)) else panic("no position")
-  var areas: List<Area> = [water(svg).placed(x, y, float(between(map, "scale(", ")")))]
+  var areas = maps(svg).map(map => water_on_page(map))
+  expect areas.size == map_count
   for line in svg.lines().filter(line => line.starts_with("<text")) {
     areas.push(
       lettering(line, number(line, "font-size")).placed(number(line, "x"), number(line, "y"))
     )
   }
 
-  expect areas.size == 4 + elements(svg, "note").size  // With the title, subtitle and caption.
+  // There's also a title, a subtitle, and a caption for each map.
+  expect areas.size == 2 + 2 * map_count + elements(svg, "note").size
   expect_apart_within(printable, areas)
 }
 
@@ -130,11 +140,11 @@ fn expect_map_in_order(svg: Str) {
 }
 
 // Returns the key.
-fn expect_pages_in_order(seed: Int, sea: Sea, grade: Grade) -> Text {
+fn expect_pages_in_order(seed: Size, sea: Sea, grade: Grade) -> Text {
   heading = Heading { title: "Bridges", seed }
   graded = maker.make(seed, sea, grade)
   key = key_page(heading, sea, graded)
-  for svg in [puzzle_page(heading, sea, graded), key] {
+  for svg in [puzzle_page(heading.title, Issue { number: seed, sea, graded }), key] {
     expect_page_in_order(svg)
     expect_map_in_order(svg)
   }
@@ -167,4 +177,29 @@ test "the largest key has room for ten notes, and for numbers of three digits" {
   set_time_limit(120s)
   key = expect_pages_in_order(5, Sea { width: 26, height: 26 }, :hard)
   expect elements(key, "note").size == 11 and elements(key, "badge").size >= 100
+}
+
+// A ring of islands with this number, in the corners of the map.
+fn corners(count: Int, width: Int, height: Int) -> Issue {
+  row = "{count}{".".repeat(width - 2)}{count}"
+  Issue {
+    number: 1 << 56,
+    sea: Sea { width: Side(width), height: Side(height) },
+    graded: Graded.of(puzzle_of(row + "\n".repeat(height - 1) + row)),
+  }
+}
+
+test "an answer of any size is below the new map, with its cells at least 3 mm apart" {
+  issue = corners(2, each(7, 26), each(7, 26))
+  for width in 7..=26 {
+    for height in 7..=26 {
+      svg = puzzle_page("Bridges", issue, corners(4, width, height))
+      expect_page_in_order(svg, map_count: 2)
+
+      [map, answer] = maps(svg) else panic("there are two maps")
+      expect water_on_page(map).bottom < water_on_page(answer).top
+      expect 100.0 * scale(answer) >= 3.0 and 100.0 * scale(map) >= 5.5
+      expect_map_in_order(answer)
+    }
+  }
 }

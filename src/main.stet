@@ -112,7 +112,7 @@ fn run(options: Options) {
   heading = Heading { title: options.title else "Bridges", seed: issue.number }
   texts = outputs.map(((output, _)) => match output {
     :saved_puzzle => issue.file_text()
-    :puzzle_page => page.puzzle_page(heading, issue.sea, issue.graded)
+    :puzzle_page => page.puzzle_page(heading.title, issue)
     :key_page => key.key_page(heading, issue.sea, issue.graded)
   })
 

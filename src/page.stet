@@ -3,8 +3,8 @@
 // 0, 0.
 import markup
 import unicode
-import ./geometry { Point, Sea }
-import ./graded { Graded }
+import ./geometry { Point, Sea, Span }
+import ./issue { Issue }
 import ./puzzle { Puzzle }
 
 pub const ink = "#12355b"
@@ -16,6 +16,12 @@ const title_room = 150.0
 const map_top = 42.0
 const map_room = 180.0  // The side of the square that the map has to fit in.
 const shore = 80        // The sea goes this far past the outer cells' centers.
+
+// On a page with last issue's answer, the map is shorter, and the footer begins higher up.
+const shared_map_height = 148.0
+const shared_footer_top = 199
+const answer_left = 115
+const answer_room = 80.0  // The side of a square in which 26 cells are just over 3 mm apart.
 
 // What's printed at the top, so that a key can be matched with its puzzle.
 pub data Heading { title: Text, seed: Int }
@@ -48,13 +54,36 @@ fn title_size(title: Str) -> F64 {
   min(9.0, title_room / max(ems, 1.0))
 }
 
+// The width and height of a map with its shore, in the map's units.
+fn extent(sea: Sea) -> (Int, Int) {
+  ((sea.width - 1) * cell + 2 * shore, (sea.height - 1) * cell + 2 * shore)
+}
+
+// The sea and what's on it, with its top left corner at this place on the page.
+fn chart(sea: Sea, map: Html, left: F64, top: F64, scale: F64) -> Html {
+  (width, height) = extent(sea)
+  (x, y) = (left + F64(shore) * scale, top + F64(shore) * scale)
+
+  """
+    <g transform="translate({x.to_fixed(2)} {y.to_fixed(2)}) scale({scale.to_fixed(5)})" text-anchor="middle">
+    <rect x="{-shore}" y="{-shore}" width="{width}" height="{height}" rx="30" fill="#e6f3fa"/>
+    {grid(sea)}{map}</g>
+    """
+}
+
 // Returns a whole SVG file. `map` is in the map's units, and `footer` is in the page's.
-pub fn sheet(heading: Heading, label: Str, sea: Sea, map: Html, footer: Html) -> Text {
-  width = (sea.width - 1) * cell + 2 * shore
-  height = (sea.height - 1) * cell + 2 * shore
-  scale = map_room / F64(max(width, height))
-  left = (F64(page_width) - F64(width) * scale) / 2.0 + F64(shore) * scale
-  top = map_top + (map_room - F64(height) * scale) / 2.0 + F64(shore) * scale
+pub fn sheet(
+  heading: Heading,
+  label: Str,
+  sea: Sea,
+  map: Html,
+  footer: Html,
+  map_height: F64 = map_room,
+) -> Text {
+  (width, height) = extent(sea)
+  scale = min(map_room / F64(width), map_height / F64(height))
+  left = (F64(page_width) - F64(width) * scale) / 2.0
+  top = map_top + (map_height - F64(height) * scale) / 2.0
   subtitle = "{label} · No. {heading.seed} · {sea.width} × {sea.height}"
 
   svg: Html = """
@@ -63,9 +92,7 @@ pub fn sheet(heading: Heading, label: Str, sea: Sea, map: Html, footer: Html) ->
     <text x="{margin}" y="27" font-size="{title_size(heading.title)}" font-weight="bold">{heading.title}</text>
     <text x="{margin}" y="35" font-size="4.5">{subtitle}</text>
     {ferry}
-    <g transform="translate({left.to_fixed(2)} {top.to_fixed(2)}) scale({scale.to_fixed(5)})" text-anchor="middle">
-    <rect x="{-shore}" y="{-shore}" width="{width}" height="{height}" rx="30" fill="#e6f3fa"/>
-    {grid(sea)}{map}</g>
+    {chart(sea, map, left, top, scale)}
     {footer}</svg>
 
     """
@@ -93,12 +120,29 @@ pub fn islands(puzzle: Puzzle) -> Html {
   Html.join(List.filled_by(puzzle.sites.size, i => island(puzzle.sites[i], puzzle.counts[i])))
 }
 
+pub fn bridges(span: Span, count: Int) -> Html {
+  var html: Html = ""
+  for index in 0..count {
+    offset = 22 * index - 11 * (count - 1)
+    (dx, dy) = if span.is_across() { (0, offset) } else { (offset, 0) }
+    html.add("""
+      <line class="bridge" x1="{span.from.x * cell + dx}" y1="{span.from.y * cell + dy}" x2="{span.to.x * cell + dx}" y2="{span.to.y * cell + dy}" stroke="{ink}" stroke-width="7"/>
+
+      """)
+  }
+
+  html
+}
+
+fn caption(words: Str, x: Int, y: Int) -> Html {
+  "<text x='{x}' y='{y}' font-size='4.5' font-weight='bold'>{words}</text>\n"
+}
+
 // A bold line and some plain ones, below the map.
-pub fn footer(caption: Str, lines: [Text], font_size: F64) -> Html {
-  var html: Html =
-    "<text x='{margin}' y='232' font-size='4.5' font-weight='bold'>{caption}</text>\n"
+pub fn footer(name: Str, lines: [Text], font_size: F64, top: Int = 232) -> Html {
+  var html = caption(name, margin, top)
   for index, line in lines {
-    y = 233.0 + 1.4 * font_size * F64(index + 1)
+    y = F64(top + 1) + 1.4 * font_size * F64(index + 1)
     html.add(
       "<text class='note' x='{margin}' y='{y.to_fixed(1)}' font-size='{font_size}'>{line}</text>\n"
     )
@@ -116,12 +160,42 @@ const instructions: List<Text> = [
   "There is just one solution, and you never need to guess.",
 ]
 
-pub fn puzzle_page(heading: Heading, sea: Sea, graded: Graded) -> Text {
-  sheet(
-    heading,
-    graded.grade.label,
-    sea,
-    islands(graded.puzzle),
-    footer("How to play", instructions, 4.2),
+// Last issue's islands and bridges, to the right of the instructions.
+fn answer(last: Issue) -> Html {
+  puzzle = last.graded.puzzle
+  var map: Html = ""
+  for index, lane in puzzle.lanes {
+    map.add(bridges(lane.span(puzzle.sites), last.graded.answer[index]))
+  }
+
+  map.add(islands(puzzle))
+
+  (width, height) = extent(last.sea)
+  var html = caption("Answer to No. {last.number}", answer_left, shared_footer_top)
+  html.add(
+    chart(
+      last.sea,
+      map,
+      F64(answer_left),
+      F64(shared_footer_top + 4),
+      answer_room / F64(max(width, height)),
+    )
   )
+
+  "{html}\n"
+}
+
+pub fn puzzle_page(title: Str, issue: Issue, last: Issue? = none) -> Text {
+  // A page never gives its own answer away.
+  proved require if last is some(other) { other.rows() != issue.rows() }
+
+  heading = Heading { title, seed: issue.number }
+  label = issue.graded.grade.label
+  map = islands(issue.graded.puzzle)
+  other =
+    last else return sheet(heading, label, issue.sea, map, footer("How to play", instructions, 4.2))
+
+  var below = footer("How to play", instructions, 3.1, top: shared_footer_top)
+  below.add(answer(other))
+  sheet(heading, label, issue.sea, map, below, map_height: shared_map_height)
 }

@@ -31,6 +31,17 @@ pub fn elements(svg: Str, class: Str) -> List<Text> {
   svg.lines().filter(line => marks.any(mark => line.contains(mark))).map(line => "{line}")
 }
 
+// The part of the page that draws each map, from the top down.
+pub fn maps(svg: Str) -> List<Text> {
+  var found = List<Text>()
+  for line in svg.lines() {
+    if line.contains(" scale(") { found.push("") }
+    if not found.is_empty() { found[found.size - 1].add("{line}\n") }
+  }
+
+  found
+}
+
 // Each <text> among the letters and numbers along the map's edges.
 pub fn labels(svg: Str) -> List<Text> {
   elements(svg, "labels").flat_map(group => {
