@@ -2,7 +2,8 @@
 import ./maker
 import ./model { Cell, Paper }
 import ./reading {
-  attribute, between, elements, int, labels, position, printed_islands, printed_number, words,
+  attribute, between, elements, int, labels, nearest_cell, position, printed_bridges,
+  printed_islands, printed_number, words,
 }
 import ./solver { Grade }
 
@@ -10,21 +11,6 @@ type SmallSide = Int where 7 <= it <= 12
 
 fn key_for(seed: Int, sea: Sea, grade: Grade) -> Text {
   key_page(Heading { title: "Bridges", seed }, sea, maker.make(seed, sea, grade))
-}
-
-// The cell that's nearest to a point of the map.
-fn nearest_cell(x: Int, y: Int) -> Cell { ((x + 50) / 100, (y + 50) / 100) }
-
-// The number of lines that are drawn between each pair of islands.
-fn printed_bridges(svg: Str, paper: Paper) -> List<Int> {
-  var counts = List.filled(paper.pairs.size, 0)
-  for line in elements(svg, "bridge") {
-    from = nearest_cell(int(attribute(line, "x1")), int(attribute(line, "y1")))
-    to = nearest_cell(int(attribute(line, "x2")), int(attribute(line, "y2")))
-    counts[paper.pair(from, to)] += 1
-  }
-
-  counts
 }
 
 // The pair of islands that each badge sits between, in the order of their numbers.

@@ -21,6 +21,7 @@ data Options {
   key: cli.File?,    // save the solution here, with its bridges numbered
   save: cli.File?,   // keep the puzzle here as text
   from: cli.File?,   // take the puzzle and its number from this file
+  last: cli.File?,   // add the answer to the puzzle in this file, below the map
   check: cli.File?,  // just judge this puzzle file, and print its grade and its answer
 }
 
@@ -43,12 +44,14 @@ fn Options.shapes_pages(self) -> Bool {
     or @key is not none
     or @save is not none
     or @from is not none
+    or @last is not none
 }
 
 // The puzzle files that the run reads.
 fn Options.inputs(self) -> List<Place> {
   var inputs = List<Place>()
   if @from is some(file) { inputs.push(Place { name: "--from", path: file.path() }) }
+  if @last is some(file) { inputs.push(Place { name: "--last", path: file.path() }) }
 
   inputs
 }
@@ -90,6 +93,20 @@ fn Options.issue(self) -> Issue {
   Issue { number, sea, graded: maker.make(number, sea, @grade else :medium) }
 }
 
+// The page's own puzzle, and last issue's if there is one.
+fn Options.issues(self) -> (Issue, Issue?) {
+  claim if succeeds and result.1 is some(last) { last.rows() != result.0.rows() }
+
+  file = @last else return (@issue(), none)
+  last = files.read_issue(file.path(), file.text())  // This is first, as making one can be slow.
+  issue = @issue()
+  if last.rows() == issue.rows() {
+    fail Refused { file: file.text(), reason: "it's the same puzzle as the page's own" }
+  }
+
+  (issue, last)
+}
+
 fn run(options: Options) {
   if options.check is some(file) {
     if options.shapes_puzzle() or options.shapes_pages() {
@@ -108,11 +125,11 @@ fn run(options: Options) {
   places = outputs.map(((_, place)) => place)
   files.expect_apart(options.inputs(), places)
 
-  issue = options.issue()
+  (issue, last) = options.issues()
   heading = Heading { title: options.title else "Bridges", seed: issue.number }
   texts = outputs.map(((output, _)) => match output {
     :saved_puzzle => issue.file_text()
-    :puzzle_page => page.puzzle_page(heading.title, issue)
+    :puzzle_page => page.puzzle_page(heading.title, issue, last)
     :key_page => key.key_page(heading, issue.sea, issue.graded)
   })
 

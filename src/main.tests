@@ -1,7 +1,7 @@
 // These tests run the real main on a simulated machine.
 import server/scenarios { CommandResult, main_host, read_file, run_command, write_file }
 import ./model { Paper }
-import ./reading { between, elements, printed_islands }
+import ./reading { between, elements, maps, printed_bridges, printed_islands }
 
 type SmallSide = Int where 7 <= it <= 12
 
@@ -209,6 +209,7 @@ test "--check takes no other option, even one that's given its default" with sce
     "-k x",
     "--save x",
     "--from ring.txt",
+    "--last ring.txt",
   )
   with_tool(() => {
     write_file("ring.txt", ring)
@@ -229,7 +230,7 @@ const bad_files: List<(Text, Text)> = [
 ]
 
 test "a refused file is named with its reason, and nothing is printed or written" with scenarios {
-  options = each("--check", "--save s --key k --from")
+  options = each("--check", "--save s --key k --from", "--seed 10 --save s --key k --last")
   (text, reason) = bad_files[each(0..bad_files.size)]
   with_tool(() => {
     write_file("bad.txt", text)
@@ -241,7 +242,7 @@ test "a refused file is named with its reason, and nothing is printed or written
 }
 
 test "a file that can't be read is named" with scenarios {
-  option = each("--check", "--from")
+  option = each("--check", "--from", "--last")
   with_tool(() => {
     expect run_command("{option} 41.txt")
       == CommandResult { exit_code: 1, stderr: "bridges: 41.txt: no such file or folder\n" }
@@ -253,11 +254,14 @@ test "a kept puzzle gives the same page, key and file again" (
   width: SmallSide,
   height: SmallSide,
   grade: Grade,
+  has_last: Bool,
 ) with scenarios {
   with_tool(() => {
     made = "-s {seed} -g {grade} --width {width} --height {height}"
-    svg = printed("{made} --title Ferries --save 1.txt --key 1.svg")
-    expect printed("--from 1.txt --title Ferries --save 2.txt --key 2.svg") == svg
+    write_file("ring.txt", ring)
+    both = if has_last { "--title Ferries --last ring.txt" } else { "--title Ferries" }
+    svg = printed("{made} {both} --save 1.txt --key 1.svg")
+    expect printed("--from 1.txt {both} --save 2.txt --key 2.svg") == svg
     expect read_file("2.txt") == read_file("1.txt") and read_file("2.svg") == read_file("1.svg")
   })
 }
@@ -282,7 +286,7 @@ test "--from takes no option that would make a puzzle" with scenarios {
 }
 
 test "nothing can overwrite a file that's read" with scenarios {
-  input = "--from"
+  input = each("--from", "--last")
   output = each("--save", "--out", "--key")
   name = each("ring.txt", "./ring.txt", "RING.txt")
   with_tool(() => {
@@ -291,5 +295,47 @@ test "nothing can overwrite a file that's read" with scenarios {
     result = run_command("{input} ring.txt {output} {name}")
     expect result.exit_code == 2 and result.stderr.contains("{output} would overwrite {input}")
     expect result.stdout == "" and read_file("ring.txt") == ring
+  })
+}
+
+test "--last adds that puzzle's one solution, and changes neither the new puzzle nor its key" (
+  seed: u32,
+  width: SmallSide,
+  grade: Grade,
+) with scenarios {
+  with_tool(() => {
+    before = printed("-s {seed} -g {grade} --width {width} --height 8 --save last.txt")
+    plain = printed("{options_42} --key plain.svg")
+    svg = printed("{options_42} --key key.svg --last last.txt")
+    expect read_file("key.svg") == read_file("plain.svg")
+    expect svg.contains("Hard · No. 42 · 9 × 7") and svg.contains(">Answer to No. {seed}<")
+    expect elements(svg, "badge").is_empty()
+    expect elements(svg, "note").size == elements(plain, "note").size
+
+    [map, answer] = maps(svg) else panic("there are two maps")
+    expect printed_islands(map) == printed_islands(plain) and elements(map, "bridge").is_empty()
+    expect printed_islands(answer) == printed_islands(before)
+    paper = Paper(printed_islands(answer))
+    expect paper.solutions() == [printed_bridges(answer, paper)]
+  })
+}
+
+test "--last refuses the page's own puzzle, whatever its number or line ends" with scenarios {
+  own = each(options_42, "--from 42.txt", "--from 41.txt")
+  text = file_42.replace("42", "41").replace("\n", each("\n", "\r\n"))
+  with_tool(() => {
+    write_file("42.txt", file_42)
+    write_file("41.txt", text)
+    result = run_command("{own} --last 41.txt --save s --key k")
+    expect result.exit_code == 1 and result.stdout == ""
+    expect result.stderr.contains("41.txt") and result.stderr.contains("same puzzle")
+    expect read_file("s") is none and read_file("k") is none
+  })
+}
+
+test "--last takes another puzzle that has the same number" with scenarios {
+  with_tool(() => {
+    write_file("ring.txt", ring)
+    expect printed("-s 7 --last ring.txt").contains(">Answer to No. 7<")
   })
 }

@@ -1,5 +1,5 @@
 // Reads a page's SVG back, so that tests judge what's printed.
-import ./model { Cell }
+import ./model { Cell, Paper }
 
 pub fn between(text: Str, before: Str, after: Str) -> Str {
   (_, some(rest)) = text.cut_text(before) else panic("no {before} in {text}")
@@ -63,4 +63,19 @@ pub fn printed_islands(svg: Str) -> Map<Cell, Int> {
     expect x % 100 == 0 and y % 100 == 0
     ((x / 100, y / 100), printed_number(island))
   })
+}
+
+// The cell that's nearest to a point of the map.
+pub fn nearest_cell(x: Int, y: Int) -> Cell { ((x + 50) / 100, (y + 50) / 100) }
+
+// The number of lines that are drawn between each pair of islands.
+pub fn printed_bridges(svg: Str, paper: Paper) -> List<Int> {
+  var counts = List.filled(paper.pairs.size, 0)
+  for line in elements(svg, "bridge") {
+    from = nearest_cell(int(attribute(line, "x1")), int(attribute(line, "y1")))
+    to = nearest_cell(int(attribute(line, "x2")), int(attribute(line, "y2")))
+    counts[paper.pair(from, to)] += 1
+  }
+
+  counts
 }
