@@ -1,5 +1,5 @@
 #!/bin/sh
-# Tries the ways to give the built program, $PROGRAM, one file for both of its pages.
+# Tries the ways to give the built program, $PROGRAM, one file for two purposes.
 set -eu
 
 refused() {
@@ -51,3 +51,38 @@ cmp printed.svg puzzle.svg
 "$PROGRAM" --seed 1 -o puzzle.svg -k /dev/fd/3 3>&1 > /dev/null | cmp - key.svg
 cat puzzle.svg key.svg > both
 "$PROGRAM" --seed 1 -k /dev/stdout | cmp - both
+
+# Every output is kept off every other file that the run uses.
+clashes() {
+  code=0
+  "$PROGRAM" "$@" 2> err || code=$?
+  test $code -eq 2
+  grep -q "would overwrite" err
+}
+
+"$PROGRAM" --seed 2 --save kept.txt > /dev/null
+cp kept.txt original.txt
+ln -s kept.txt soft.txt
+ln kept.txt hard.txt
+for name in kept.txt soft.txt hard.txt folder/../kept.txt; do
+  for output in --save --out --key; do
+    clashes --from kept.txt $output $name
+    clashes --last $name $output kept.txt
+  done
+  clashes --save kept.txt --out $name
+  clashes --save $name --key kept.txt
+  for option in --from --last --check --save; do
+    clashes $option $name >> kept.txt
+  done
+  clashes --from $name --out /dev/stdout >> kept.txt
+done
+clashes --from /dev/stdin --save kept.txt < kept.txt
+cmp kept.txt original.txt
+
+ln -s new.txt to_new.txt
+clashes --save to_new.txt --out new.txt
+clashes --last to_new.txt --save new.txt
+test ! -e new.txt
+
+# Standard output doesn't count if nothing is printed.
+"$PROGRAM" --from kept.txt --out puzzle.svg >> kept.txt
