@@ -5,7 +5,7 @@ import ./puzzle { Puzzle }
 import ./reasoning { is_beyond, leads_to }
 import ./refusal { Refusal }
 import ./search { max_passes, search }
-import ./solution { follows_rules, is_solution, needs_connecting }
+import ./solution { follows_rules, is_decoy, is_solution, needs_connecting }
 import ./solver { Grade, Step, solve, without_detours }
 
 // The key has room to explain this many cut-off arguments.
@@ -64,6 +64,7 @@ pub fn Graded.of(puzzle: Puzzle, passes: Int = max_passes) -> Graded {
   decoys = search(puzzle, :decoys, Bounds(puzzle), passes)
   if decoys.found.is_empty() and decoys.is_all { fail Refusal.no_grade(:no_decoy) }
   if decoys.found.is_empty() or not key.is_done { fail Refusal.undecided }
+  prove is_decoy(puzzle, decoys.found[0])
 
   Graded { puzzle, grade, answer, steps: key.steps }
 }
