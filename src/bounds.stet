@@ -4,7 +4,7 @@ part proofs/bounds
 
 import ./puzzle { Puzzle }
 import ./reasoning { Marks, blank, sum_less_one }
-import ./solution { is_solution, max_per_lane }
+import ./solution { is_complete, is_solution, max_per_lane }
 
 // A lane has at least `fewest` bridges, which are the ones drawn so far, and at most `most`.
 pub type Bounds { pub readonly fewest: List<Int>, pub readonly most: List<Int> }
@@ -15,12 +15,12 @@ pub spec fn Bounds.allows(self, bridges: [Int]) -> Bool {
     and every lane, count in bridges { @fewest[lane] <= count <= @most[lane] }
 }
 
-// The bridges are a solution that hasn't been ruled out.
+// The bridges are a solution or a decoy that hasn't been ruled out.
 pub spec fn Bounds.admits(self, puzzle: Puzzle, bridges: [Int]) -> Bool {
-  is_solution(puzzle, bridges) and @allows(bridges)
+  is_complete(puzzle, bridges) and @allows(bridges)
 }
 
-// No solution that `earlier` admitted has been ruled out since.
+// Nothing that `earlier` admitted has been ruled out since.
 pub spec fn Bounds.follows_from(self, earlier: Bounds, puzzle: Puzzle) -> Bool {
   every bridges: List<Int> {
     if earlier.admits(puzzle, bridges) { @allows(bridges) }
@@ -58,6 +58,10 @@ pub spec fn Bounds.is_same_at(self, earlier: Bounds, puzzle: Puzzle, island: Int
 // What the numbers alone say, before any bridge is drawn.
 pub fn Bounds.new(puzzle: Puzzle) -> Bounds {
   claim result.is_sound(puzzle)
+  claim every bridges: List<Int> {
+    if is_complete(puzzle, bridges) { result.allows(bridges) }
+  }
+
   claim result.mirrors(puzzle, blank(puzzle))
 
   var bounds = Bounds {

@@ -5,6 +5,7 @@ import ./bounds { Bounds }
 import ./groups { smallest_cut_off }
 import ./puzzle { Puzzle }
 import ./reasoning { Marks, members }
+import ./solution { is_solution }
 
 // With exactly `supposed` bridges in the lane, the islands in `group` would be cut off.
 pub data CutOff { lane: Size, supposed: Int, group: List<Size> }
@@ -12,7 +13,7 @@ pub data CutOff { lane: Size, supposed: Int, group: List<Size> }
 // The argument is right: it names a count that no remaining solution has.
 pub spec fn CutOff.holds(self, puzzle: Puzzle, bounds: Bounds) -> Bool {
   @lane < puzzle.lanes.size and every bridges: List<Int> {
-    if bounds.admits(puzzle, bridges) { bridges[@lane] != @supposed }
+    if is_solution(puzzle, bridges) and bounds.allows(bridges) { bridges[@lane] != @supposed }
   }
 }
 

@@ -42,6 +42,7 @@ fn lowest_possible_grade(puzzle: Puzzle) -> Grade {
 
 // Fails with a Refusal if the puzzle isn't fit to print. `passes` limits any search that it takes.
 pub fn Graded.of(puzzle: Puzzle, passes: Int = max_passes) -> Graded {
+  claim if fails refusal { refusal.is_true_of(puzzle) }
   claim if succeeds { result.puzzle == puzzle }
   claim if succeeds and result.grade == :hard {
     result.steps == without_detours(puzzle, solve(puzzle, :hard)).steps
@@ -71,6 +72,9 @@ pub fn Graded.of(puzzle: Puzzle, passes: Int = max_passes) -> Graded {
 
 // Why a puzzle is refused, when all of the solver's arguments only got as far as `bounds`.
 fn reason_for_stall(puzzle: Puzzle, bounds: Bounds, passes: Int) -> Refusal {
+  proved require bounds.is_sound(puzzle) and is_beyond(puzzle, :medium) and stalls(puzzle, :hard)
+  claim result.is_true_of(puzzle)
+
   solutions = search(puzzle, :solutions, bounds, passes)
   if solutions.found is [first, second, ..] {
     for index, lane in puzzle.lanes {

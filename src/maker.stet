@@ -141,6 +141,9 @@ fn improve(edit rng: Rng, take network: Network, grade: Grade) -> Network? {
 // The same seed, size and grade always give the same puzzle.
 pub fn make(seed: Int, sea: Sea, grade: Grade) -> Graded {
   claim if succeeds { result.grade == grade }
+
+  // Judged afresh, as it is when it's read from a file, it has the same grade, answer and steps.
+  claim if succeeds { Graded.of(result.puzzle) == result }
   claim if succeeds and grade == :medium { leaves_a_third(result.puzzle, :easy) }
   claim if succeeds and grade == :hard {
     leaves_a_third(result.puzzle, :medium) and has_right_notes(sea, result.steps)

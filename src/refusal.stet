@@ -1,6 +1,10 @@
 // The reasons why a puzzle isn't fit to print.
 import ./geometry { Span }
 import ./notes { name }
+import ./puzzle { Puzzle }
+import ./reasoning { is_beyond }
+import ./solution { is_only_solution, is_solution, is_unsolvable, needs_connecting }
+import ./solver { solve }
 
 pub type Refusal =
   | no_solution
@@ -13,6 +17,31 @@ pub table Misfit | reason: Str {
   solver_stalls  | "the key's arguments can't work it out"
   no_decoy       | "it's beyond medium, and doesn't depend on keeping the map connected"
   too_many_notes | "its key would need more than ten notes"
+}
+
+pub spec fn Refusal.is_true_of(self, puzzle: Puzzle) -> Bool {
+  match self {
+    :no_solution => is_unsolvable(puzzle)
+    :several_solutions(span) => any first: List<Int> {
+      any second: List<Int> { are_solutions_that_differ(puzzle, first, second, span) }
+    }
+    :no_grade(misfit) => (any answer: List<Int> { is_only_solution(puzzle, answer) })
+      and is_beyond(puzzle, :medium)
+      and (if misfit == :solver_stalls { not solve(puzzle, :hard).is_finished() })
+      and (if misfit == :no_decoy { not needs_connecting(puzzle) })
+    :undecided => true
+  }
+}
+
+pub spec fn are_solutions_that_differ(
+  puzzle: Puzzle,
+  first: [Int],
+  second: [Int],
+  span: Span,
+) -> Bool {
+  is_solution(puzzle, first) and is_solution(puzzle, second) and any index, lane in puzzle.lanes {
+    lane.span(puzzle.sites) == span and first[index] != second[index]
+  }
 }
 
 pub fn Refusal.message(self) -> Text {

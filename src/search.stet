@@ -20,6 +20,13 @@ pub spec fn Goal.includes(self, puzzle: Puzzle, bridges: [Int]) -> Bool {
   if self == :solutions { is_solution(puzzle, bridges) } else { is_decoy(puzzle, bridges) }
 }
 
+// Everything within the bounds that meets the goal has been found.
+pub spec fn Goal.is_covered(self, puzzle: Puzzle, bounds: Bounds, found: [List<Int>]) -> Bool {
+  every bridges: List<Int> {
+    if @includes(puzzle, bridges) and bounds.allows(bridges) { found.has(bridges) }
+  }
+}
+
 // Each of `found` has the number of bridges in each lane. If `is_all`, there are no others.
 pub data Findings { found: List<List<Int>>, is_all: Bool }
 
@@ -33,6 +40,7 @@ type Search {
 // Looks within the bounds, until it has found enough or runs out of passes.
 pub fn search(puzzle: Puzzle, goal: Goal, bounds: Bounds, passes: Int) -> Findings {
   claim every bridges in result.found { goal.includes(puzzle, bridges) }
+  claim if result.is_all { goal.is_covered(puzzle, bounds, result.found) }
 
   var state = Search { goal, passes_left: passes, dead_ends: List.filled(puzzle.sites.size, 0) }
   is_all = state.explore(puzzle, bounds)
@@ -50,6 +58,8 @@ pub fn has_decoy(puzzle: Puzzle) -> Bool {
 fn Search.explore(edit self, puzzle: Puzzle, bounds: Bounds) -> Bool {
   claim @goal == old @goal
   claim every bridges in @found { (old @found).has(bridges) or @goal.includes(puzzle, bridges) }
+  claim every bridges in old @found { @found.has(bridges) }
+  claim if result { @goal.is_covered(puzzle, bounds, @found) }
 
   if @passes_left <= 0 or @found.size == @goal.enough { return false }
   settled = @with_needed_bridges(puzzle, bounds) else return true
@@ -60,15 +70,30 @@ fn Search.explore(edit self, puzzle: Puzzle, bounds: Bounds) -> Bool {
     return true
   }
 
-  for count in settled.fewest[lane]..=settled.most[lane] {
-    var trial = copy settled
-    trial.limit(lane, count)
-    trial.build(puzzle, lane, count)
-    trial.block_crossers(puzzle, lane)
-    if not @explore(puzzle, trial) { return false }
+  for count in settled.fewest[lane]..settled.most[lane] + 1 {
+    invariant every bridges: List<Int> {
+      if @goal.includes(puzzle, bridges) and settled.allows(bridges) and bridges[lane] < count {
+        @found.has(bridges)
+      }
+    }
+
+    if not @explore(puzzle, with_count(puzzle, settled, lane, count)) { return false }
   }
 
   true
+}
+
+fn with_count(puzzle: Puzzle, bounds: Bounds, lane: Size, count: Int) -> Bounds {
+  claim every bridges: List<Int> {
+    if bounds.admits(puzzle, bridges) and bridges[lane] == count { result.allows(bridges) }
+  }
+
+  var trial = copy bounds
+  trial.limit(lane, count)
+  trial.build(puzzle, lane, count)
+  trial.block_crossers(puzzle, lane)
+
+  trial
 }
 
 // Trying such a lane first finds a dead end once, and not again for each choice made elsewhere.
@@ -91,12 +116,19 @@ fn Goal.is_met(self, puzzle: Puzzle, bridges: [Int]) -> Bool {
 
 // Builds what capacity and crossings force. Returns none if an island can't have its number.
 fn Search.with_needed_bridges(edit self, puzzle: Puzzle, bounds: Bounds) -> Bounds? {
+  claim @goal == old @goal and @found == old @found
+  claim every bridges: List<Int> {
+    if bounds.admits(puzzle, bridges) { result is some(settled) and settled.allows(bridges) }
+  }
+
   var settled = copy bounds, has_built = true
   while has_built {
     has_built = false
     @passes_left -= 1
     for island, lanes in puzzle.lanes_at {
       for lane in lanes {
+        invariant settled.follows_from(bounds, puzzle)
+
         needed = settled.needed(puzzle, island, lane)
         if needed > settled.most[lane] {
           @dead_ends[island] += 1

@@ -13,6 +13,12 @@ pub spec fn is_unsolvable(puzzle: Puzzle) -> Bool {
   every bridges: List<Int> { not is_solution(puzzle, bridges) }
 }
 
+pub spec fn is_only_solution(puzzle: Puzzle, bridges: [Int]) -> Bool {
+  is_solution(puzzle, bridges) and every other: List<Int> {
+    if is_solution(puzzle, other) { other == bridges }
+  }
+}
+
 // The bridges would be a solution, if only they didn't leave some islands apart.
 pub spec fn is_decoy(puzzle: Puzzle, bridges: [Int]) -> Bool {
   is_complete(puzzle, bridges) and not connects_all(puzzle, bridges)
@@ -24,7 +30,7 @@ pub spec fn needs_connecting(puzzle: Puzzle) -> Bool {
 }
 
 // Every rule is kept, except perhaps that the islands are connected.
-spec fn is_complete(puzzle: Puzzle, bridges: [Int]) -> Bool {
+pub spec fn is_complete(puzzle: Puzzle, bridges: [Int]) -> Bool {
   bridges.size == puzzle.lanes.size
     and (every count in bridges { 0 <= count <= 2 })
     and matches_numbers(puzzle, bridges)
