@@ -1,4 +1,5 @@
 // These tests play the key as a reader would, from nothing but its SVG.
+import ./diagrams { rough_puzzle }
 import ./maker
 import ./model { Cell, Paper }
 import ./reading {
@@ -161,4 +162,10 @@ test "a key with notes has a letter for each column, and a number for each row" 
   for x, letter in "ABCDEFGHIJKLMNOPQRSTUVWXYZ"[..width].char_list() {
     for y in 0..height { expect named_cell(svg, "{letter}{y + 1}") == (x, y) }
   }
+}
+
+test "the key of a typed puzzle can be followed, whatever the maker would think of it" {
+  graded = Graded.of(rough_puzzle(each(0..1000))) catch _ { return }
+  sea = Sea { width: 7, height: 8 }
+  expect_workable(key_page(Heading { title: "Bridges", seed: 1 }, sea, graded), graded.grade)
 }
