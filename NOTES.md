@@ -41,7 +41,7 @@
 - A long title is set smaller, to stay clear of the ferry, and is never cut short. Its size comes
   from Helvetica's widths, with 1.1 em for any other letter and 1.3 em for any other symbol.
 - `--save`, `--out` and `--key` replace existing files, but not one that the run also reads or
-  writes, even through a link or a redirection. A pipe can take several of them.
+  writes, even through a link or a redirection. The printed page can share a pipe with one of them.
 - They're written in that order. Each stays if a later one can't be saved, or if two names only then
   turn out to be one file, as on a disk that ignores case.
 - A file's number may be written in any way that `--seed` takes, such as `007` or `+7`, and is

@@ -37,6 +37,8 @@ pub fn read_issue(path: Path, name: Str) -> Issue {
 // A file that the run uses, and what messages call it. With no path, it's standard output.
 pub data Place { name: LogLine, path: Path? }
 
+fn Place.is_missing(self) -> Bool { @path is some(path) and io.stat(path) is none }
+
 fn is_printed_to(path: Path) -> Bool {
   io.stat(path)?.kind == :file and io.is_same_file(path, "/dev/stdout")
 }
@@ -70,7 +72,12 @@ fn refuse_overwriting(output: Place, others: [Place]) {
 // Fails with a wrong option if an output would replace an input, or an earlier output.
 pub fn expect_apart(inputs: [Place], outputs: [Place]) {
   for index, output in outputs {
-    refuse_overwriting(output, inputs)
+    // The limits don't let us trace where a missing input's name leads, and reading it will fail.
+    traceable = inputs.filter(
+      input => not input.is_missing() or input.path?.display() == output.path?.display()
+    )
+
+    refuse_overwriting(output, traceable)
     refuse_overwriting(output, outputs[..index])
   }
 }

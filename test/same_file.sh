@@ -81,7 +81,15 @@ cmp kept.txt original.txt
 
 ln -s new.txt to_new.txt
 clashes --save to_new.txt --out new.txt
-clashes --last to_new.txt --save new.txt
+clashes --last new.txt --save new.txt
+
+# An input that isn't there is said to be missing.
+for name in to_new.txt missing/new.txt; do
+  code=0
+  "$PROGRAM" --last $name --save new.txt 2> err || code=$?
+  test $code -eq 1
+  test "$(cat err)" = "bridges: $name: no such file or folder"
+done
 test ! -e new.txt
 
 # Standard output doesn't count if nothing is printed.
