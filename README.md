@@ -8,6 +8,9 @@ Build it with `stet build`, which writes tmp/main.
     tmp/main > puzzle.svg
     tmp/main --grade hard --seed 42 --out puzzle.svg --key key.svg
     tmp/main --grade easy --width 9 --height 13 --title "Island Hopping" --out puzzle.svg
+    tmp/main --seed 42 --save 42.txt --last 41.txt --out puzzle.svg
+    tmp/main --from 42.txt --last 41.txt --out reprint.svg
+    tmp/main --check typed.txt
 
 | Option | Meaning | Default |
 |-|-|-|
@@ -17,10 +20,41 @@ Build it with `stet build`, which writes tmp/main.
 | `--title` | The heading | Bridges |
 | `-o`, `--out` | Where to save the puzzle | it's printed |
 | `-k`, `--key` | Where to save the key | no key |
+| `--save` | Where to keep the puzzle as text | it isn't kept |
+| `--from` | A puzzle file to print, in place of `--grade`, `--seed`, `--width` and `--height` | one is made |
+| `--last` | A puzzle file whose answer goes below the map, unless it's the same puzzle | no answer |
+| `--check` | A puzzle file to judge, with no other option. Prints its grade and its answer as text | |
 
 The same seed, grade and size make the same puzzle again. Most take well under a second, and an easy
-one on the largest map takes a few seconds. The exit code is 2 for a wrong option, such as a key that
-would replace the puzzle, and 1 if a page couldn't be saved or no puzzle was found.
+one on the largest map takes a few seconds. The exit code is 2 for a wrong option, such as an output that
+would replace another file of the run. It's 1 if a file was refused or couldn't be read or saved, or
+no puzzle was found.
+
+## Puzzle files
+A file has the puzzle's number, and then its rows, with 1 to 8 for an island and a dot for water.
+Both sides are 7 to 26, and no two islands share a side. On the right is what `--check` prints, in
+which `=` and `H` are double bridges.
+
+    No. 42          No. 42: hard, 9 by 7, 16 islands
+    3.5.2.3.2       3=5-2-3-2
+    .........       |.H...|.|
+    3.4......       3-4...|.|
+    ....1.2.2       |.|.1-2.2
+    ..1......       |.1.....|
+    2..2...1.       2--2---1|
+    .....2..3       .....2==3
+
+Windows line ends, a missing last newline and empty lines at the end are fine. Any other slip is
+refused with its line's number. Every file is then judged, and may be refused with:
+
+- `no solution`.
+- `several solutions`, and two islands whose bridges differ between them.
+- `no grade`: it has one solution, but fits none of the grades below, or its key would need more
+  than ten notes.
+- `undecided`: the search reached its limit. That's **100,000 passes** over the islands in looking
+  for solutions or a decoy, and **1,000,000 trials** of a route in cutting a key's notes down to
+  those that matter. Each takes a few seconds at most, and gives the same verdict on any machine.
+  The maker works within the same limits, so its puzzles are never refused.
 
 ## Grades
 The command grows a network, erases its bridges and tries to solve it. Where the solver stalls, it
@@ -33,7 +67,8 @@ adds or moves islands and tries again. A puzzle gets the lowest grade whose argu
   always has a decoy, which meets every number without a crossing but leaves some islands apart.
 
 ## What's proved, and what isn't
-**Proved,** for every puzzle that's handed to the drawing code (src/graded.stet):
+**Proved,** for every puzzle that's handed to the drawing code, whether it was made or read from a
+file (src/graded.stet):
 - It has no solution but its answer.
 - Its steps can be followed in order from a blank page, and they draw exactly that answer. Each
   bridge is forced by the steps before it, using only the arguments of the puzzle's grade. For each
@@ -41,6 +76,7 @@ adds or moves islands and tries again. A puzzle gets the lowest grade whose argu
   piece, whose islands could still reach each other.
 - It's called hard only if no steps of capacity and crossings solve it, in any order, and medium or
   hard only if no steps of capacity alone do. So the solver never gives up early on those arguments.
+- A hard puzzle's steps have ten notes at most.
 
 src/reasoning.stet says what a step is, and shares no code with the solver except the puzzle's
 geometry. Such a step is proved never to be a guess: it's right for every solution.
@@ -48,18 +84,28 @@ geometry. Such a step is proved never to be a guess: it's right for every soluti
 **Proved,** for every puzzle that the command makes (src/maker.stet):
 - When the solver stalls without a medium or hard puzzle's own argument, at least a third of the
   routes are undecided.
-- A hard puzzle's steps have ten notes at most, on at least two routes, or six on a map of 26 by 26.
+- A hard puzzle's steps have notes on at least two routes, or six on a map of 26 by 26.
+- If its islands are judged again, they're accepted, with the same grade, answer and steps. That its
+  file gives those islands back is only tested.
+
+**Proved,** for every puzzle that's refused (src/refusal.stet):
+- With `no solution`, it has none.
+- With `several solutions`, it has two whose bridges differ between the two islands that are given.
+- With `no grade`, it has exactly one, and is beyond medium. If the reason is that the solver stalls
+  or that there's no decoy, that's so. That a key would need more than ten notes is only tested.
 
 **Checked on every run,** by a check that's proved to match the rules (src/solution.stet): the
 solution's bridges are single or double, run straight, never cross or pass over an island, give each
 island exactly its number, and connect every island. A hard puzzle is only let through once
 that check has found a decoy for it, so no reasoning can settle it without keeping the islands
-connected. Each run also checks that the grade is the one that was asked for, and that the key won't
-replace the puzzle.
+connected. Each run also checks that the grade is the one that was asked for, that no output will
+replace another file of the run, and that last issue's rows aren't the page's own. It's proved that
+no page is drawn with an answer unless the rows differ.
 
-**Where the proofs stop.** They're about the puzzle, its answer and its steps, and not the SVG that's
-drawn from them. They don't say that the search ends or succeeds, or that nothing panics. "Medium" is
-judged by the arguments above, so deeper trial and error might solve one without using crossings.
+**Where the proofs stop.** They're about the puzzle, its answer and its steps, and not the SVG or text
+that's drawn from them. They don't say that a search ends or succeeds, how seldom a file is
+undecided, or that nothing panics. "Medium" is judged by the arguments above, so deeper trial and
+error might solve one without using crossings.
 
 **Only tested,** mostly against a plain model that shares no code with the program:
 - The definitions of "straight" and "passes over" that the proofs rest on (src/geometry.stet).
@@ -71,5 +117,7 @@ judged by the arguments above, so deeper trial and error might solve one without
   so a wider substitute font, or a title of unusually wide characters, could still run over.
 - The search finds a puzzle, which fills its map and has no islands side by side. On sizes between
   the smallest and the largest, the number of routes with notes rises with the map.
-- The search for a decoy misses none.
-- `--out` and `--key` are known to be one file through links, other spellings and redirection.
+- Reading and writing puzzle files, the line that a mistake is on, and what `--check` prints.
+- Last issue's answer is drawn as it was found, below the map, with its cells at least 3 mm apart.
+- No file causes a panic or takes ten seconds. The slowest that we could breed takes under four.
+- Two names are known to be one file through links, other spellings and redirection.
