@@ -34,8 +34,8 @@
     largest map.
 - Every key has ten notes at most, so that they fit on the page.
 - A cut-off argument supposes a count for one route, and looks no further than the bridges that this
-  forces at that route's two islands. Its note is about the smallest group that's then cut off, which
-  may be a single island. It names up to six islands, and counts a larger group.
+  forces at that route's two islands. Its note is about the smallest group that's then cut off,
+  which may be a single island. It names up to six islands, and counts a larger group.
 - A note may rule out a choice that would also leave an island short of its number.
 - A double bridge has one number in the key if both bridges are found at once, and otherwise two.
 - A long title is set smaller, to stay clear of the ferry, and is never cut short. Its size comes
@@ -46,8 +46,8 @@
   turn out to be one file, as on a disk that ignores case.
 - A file's number may be written in any way that `--seed` takes, such as `007` or `+7`, and is
   printed and saved as `7`. A byte-order mark, a stray space or a CR with no LF is refused.
-- A file goes wrong at the first line that no puzzle file could have there. If it has too few rows or
-  no island, that's the line after its last row. If text follows an empty line, both are named.
+- A file goes wrong at the first line that no puzzle file could have there. If it has too few rows
+  or no island, that's the line after its last row. If text follows an empty line, both are named.
 - A file that hasn't ended after three seconds, such as a pipe that nobody writes to, is unreadable.
 - With `--last`, the new map is up to 148 mm tall in place of 180, and the instructions are set
   smaller, beside the answer.

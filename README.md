@@ -26,9 +26,9 @@ Build it with `stet build`, which writes tmp/main.
 | `--check` | A puzzle file to judge, with no other option. Prints its grade and its answer as text | |
 
 The same seed, grade and size make the same puzzle again. Most take well under a second, and an easy
-one on the largest map takes a few seconds. The exit code is 2 for a wrong option, such as an output that
-would replace another file of the run. It's 1 if a file was refused or couldn't be read or saved, or
-no puzzle was found.
+one on the largest map takes a few seconds. The exit code is 2 for a wrong option, such as an output
+that would replace another file of the run. It's 1 if a file was refused or couldn't be read or
+saved, or no puzzle was found.
 
 ## Puzzle files
 A file has the puzzle's number, and then its rows, with 1 to 8 for an island and a dot for water.
@@ -102,15 +102,16 @@ connected. Each run also checks that the grade is the one that was asked for, th
 replace another file of the run, and that last issue's rows aren't the page's own. It's proved that
 no page is drawn with an answer unless the rows differ.
 
-**Where the proofs stop.** They're about the puzzle, its answer and its steps, and not the SVG or text
-that's drawn from them. They don't say that a search ends or succeeds, how seldom a file is
+**Where the proofs stop.** They're about the puzzle, its answer and its steps, and not the SVG or
+text that's drawn from them. They don't say that a search ends or succeeds, how seldom a file is
 undecided, or that nothing panics. "Medium" is judged by the arguments above, so deeper trial and
 error might solve one without using crossings.
 
 **Only tested,** mostly against a plain model that shares no code with the program:
 - The definitions of "straight" and "passes over" that the proofs rest on (src/geometry.stet).
 - The pages show the puzzle, the answer and the steps that they were given. The tests play the key
-  from its SVG, by its numbers, its orange marks, the words of its notes and the labels on its edges.
+  from its SVG, by its numbers, its orange marks, the words of its notes and the labels on its
+  edges.
 - Where a choice would cut off several groups, its note is about the smallest.
 - The map and the text lie on the page, the title stays clear of the ferry, and islands, labels,
   numbers and the two lines of a double bridge keep apart. Text is measured in Helvetica's widths,
