@@ -1,9 +1,10 @@
 # Notes
 
 ## Open questions
-- **Is a copy with more water around it the same puzzle?** `--last` refuses a file that has the same
-  rows as the page's own puzzle, as the ticket says. One that's been padded, moved or mirrored has
-  other rows and is printed, though its answer would give the new puzzle away.
+- **May starters make a puzzle easier than its grade?** The ticket only names starters that leave no
+  bridge to draw. But fewer can give away every argument that makes a puzzle hard or medium, and the
+  page would still say so, against rules 5 and 8. Those are refused too, so some puzzles take few
+  starters or none. If the grade is only meant for the bare islands, they could be printed.
 
 ## Rules that must always hold
 1. Bridges run straight across or down, one or two to a pair of islands, and never cross each other
@@ -13,15 +14,20 @@
 4. There is only one solution, and it's the one in the key.
 5. A puzzle is called hard only if the solver stalls without the argument about cut-off groups,
    and its numbers and crossings alone allow a wrong answer that leaves some islands apart.
+   Both still hold with the page's starters drawn.
 6. I can follow the key's numbers in order and never have to guess.
 7. A saved puzzle comes back exactly: with the same title and `--last`, `--from` gives the same page
    and key, byte for byte. A puzzle that the command made is never refused.
 8. A puzzle from a file is only printed if it has one solution and its true grade, and a refusal's
-   reason is true.
+   reason is true. Starters never make a page's grade untrue, whether its puzzle was read or made.
 9. The answer that's printed is last issue's one solution, and never that of the page's own puzzle.
 10. No file crashes the command, or takes ten seconds. If one is refused or can't be read, nothing
     is printed or written.
 11. Nothing that's written or printed replaces a file that the run reads or writes, under any name.
+12. The bridges on the puzzle's map are exactly those that its key numbers 1 to N, for `--starters N`,
+    and there's always a bridge left to draw. If there are too many, nothing is printed or written.
+13. `--starters` never changes which puzzle a seed makes, its key, its saved file, or last issue's
+    answer. With 0, the page is as it is without the option.
 
 ## Other rules
 - No two islands are in cells that share a side, so every bridge is long enough to see.
@@ -51,4 +57,10 @@
 - A file that hasn't ended after three seconds, such as a pipe that nobody writes to, is unreadable.
 - With `--last`, the new map is up to 148 mm tall in place of 180, and the instructions are set
   smaller, beside the answer.
+- A starter that's the first half of a double bridge is centered like any single one, so that it
+  doesn't give the second away.
+- Closing a route because it would cross a starter counts as the argument from crossings.
+- A note that comes before a starter isn't on the puzzle's page, and a later bridge may still need it.
+- The number of starters may be written like a seed, as `03` or `+3`. However large it is, it's too
+  many, and not a wrong option.
 - A seed's puzzle may change when the program does, so `--save` a puzzle that's going to print.
