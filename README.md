@@ -56,6 +56,9 @@ refused with its line's number. Every file is then judged, and may be refused wi
   those that matter. Each takes a few seconds at most, and gives the same verdict on any machine.
   The maker works within the same limits, so its puzzles are never refused.
 
+`--last` also refuses the `same puzzle` as the page's own, which means one with the same rows. A
+padded, moved or mirrored copy isn't caught, though its answer would give the new puzzle away.
+
 ## Grades
 The command grows a network, erases its bridges and tries to solve it. Where the solver stalls, it
 adds or moves islands and tries again. A puzzle gets the lowest grade whose arguments solve it:
