@@ -3,8 +3,8 @@ import ./diagrams { rough_puzzle }
 import ./maker
 import ./model { Cell, Paper }
 import ./reading {
-  attribute, between, elements, int, labels, nearest_cell, position, printed_bridges,
-  printed_islands, printed_number, words,
+  attribute, between, elements, int, labels, nearest_cell, printed_bridges, printed_islands,
+  printed_number, printed_order, words,
 }
 import ./solver { Grade }
 
@@ -12,23 +12,6 @@ type SmallSide = Int where 7 <= it <= 12
 
 fn key_for(seed: Int, sea: Sea, grade: Grade) -> Text {
   key_page(Heading { title: "Bridges", seed }, sea, maker.make(seed, sea, grade))
-}
-
-// The pair of islands that each badge sits between, in the order of their numbers.
-fn printed_order(svg: Str, paper: Paper, counts: [Int]) -> List<Size> {
-  var order = List<Size>()
-  for badge in elements(svg, "badge").sorted_by(badge => printed_number(badge)) {
-    expect printed_number(badge) == order.size + 1
-    (x, y) = position(badge)
-    under = paper.pairs
-      .filter(pair => pair.between.has(nearest_cell(x, y)))
-      .map(pair => paper.pair(pair.a, pair.b))
-      .filter(pair => counts[pair] > 0)
-    expect under.size == 1
-    order.push(under[0])
-  }
-
-  order
 }
 
 // Finds a name such as C12 by the letters above the map, and the numbers to its left.

@@ -203,3 +203,12 @@ test "an answer of any size is below the new map, with its cells at least 3 mm a
     }
   }
 }
+
+test "starters and their line of the instructions run into nothing, with an answer or without" {
+  issue = corners(4, each(7, 26), each(7, 26))
+  last: Issue? = if each(true, false) { corners(2, each(7, 26), each(7, 26)) } else { none }
+  svg = puzzle_page("Bridges", issue, last, starters: 3)
+  expect elements(svg, "note").size == 7 and elements(maps(svg)[0], "bridge").size == 6
+  expect_page_in_order(svg, map_count: if last is none { 1 } else { 2 })
+  expect_map_in_order(maps(svg)[0])
+}

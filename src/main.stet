@@ -9,6 +9,7 @@ import ./key
 import ./maker { NoPuzzleFound }
 import ./page { Heading }
 import ./solver { Grade }
+import ./starters { TooManyStarters }
 
 // Makes a bridge-building puzzle, as an A4 page in SVG.
 data Options {
@@ -17,6 +18,7 @@ data Options {
   height: Side?,     // the map's rows, 11 by default
   seed: Size?,       // the puzzle's number, which is random if it's left out
   title: Text?,      // the page's heading, Bridges by default
+  starters: Count?,  // draw the bridges that the key numbers 1 to N on the puzzle's map
   out: cli.File?,    // save the puzzle here, and don't print it
   key: cli.File?,    // save the solution here, with its bridges numbered
   save: cli.File?,   // keep the puzzle here as text
@@ -26,7 +28,30 @@ data Options {
 }
 
 Options is cli.Cli {
-  grade as "-g --grade", seed as "-s --seed", out as "-o --out", key as "-k --key"
+  grade as "-g --grade",
+  seed as "-s --seed",
+  starters as "--starters N",
+  out as "-o --out",
+  key as "-k --key"
+}
+
+// A whole number of any length. One that's too long for an Int is read as the largest, so that it's
+// refused as too many, and not as a wrong option.
+data Count { value: Int }
+
+Count is Shown {
+  fn text(self) -> Text { "{@value}" }
+}
+
+Count is FromText {
+  misfit = "has to be a whole number, 0 or more"
+
+  fn read(text: Str) -> Count? {
+    if text.to_int() is some(value) and value >= 0 { return Count { value } }
+    digits = text.trim_prefix("+").bytes
+    if digits.is_empty() or not digits.all(digit => digit.is_digit()) { return none }
+    Count { value: Int.max_value() }
+  }
 }
 
 // A random seed is kept short, since it's printed as the puzzle's number.
@@ -40,6 +65,7 @@ fn Options.shapes_puzzle(self) -> Bool {
 
 fn Options.shapes_pages(self) -> Bool {
   @title is not none
+    or @starters is not none
     or @out is not none
     or @key is not none
     or @save is not none
@@ -126,10 +152,13 @@ fn run(options: Options) {
   files.expect_apart(options.inputs(), places)
 
   (issue, last) = options.issues()
+  starter_count = options.starters?.value else 0
+  starters.expect_room(issue.graded, starter_count)
+
   heading = Heading { title: options.title else "Bridges", seed: issue.number }
   texts = outputs.map(((output, _)) => match output {
     :saved_puzzle => issue.file_text()
-    :puzzle_page => page.puzzle_page(heading.title, issue, last)
+    :puzzle_page => page.puzzle_page(heading.title, issue, last, starter_count)
     :key_page => key.key_page(heading, issue.sea, issue.graded)
   })
 
@@ -143,6 +172,10 @@ fn main() -> u8 {
       Refused(refused) => io.report(1, "bridges: {refused.file}: {unquoted_line(refused.reason)}")
       NoPuzzleFound(search) =>
         io.report(1, "bridges: no puzzle was found with seed {search.seed}, so try another")
+      TooManyStarters(limit) => io.report(
+        1,
+        "bridges: too many starters: this puzzle can take at most {limit.most}, as {limit.obstacle.reason}",
+      )
       io.Error(trouble) => io.report(1, "bridges: {trouble}")
     }
   }

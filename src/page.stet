@@ -6,6 +6,7 @@ import unicode
 import ./geometry { Point, Sea, Span }
 import ./issue { Issue }
 import ./puzzle { Puzzle }
+import ./starters { given_bridges }
 
 pub const ink = "#12355b"
 pub const cell = 100
@@ -134,6 +135,15 @@ pub fn bridges(span: Span, count: Int) -> Html {
   html
 }
 
+// The islands, with this many bridges in each lane.
+fn bridged_islands(puzzle: Puzzle, counts: [Int]) -> Html {
+  var map: Html = ""
+  for index, lane in puzzle.lanes { map.add(bridges(lane.span(puzzle.sites), counts[index])) }
+  map.add(islands(puzzle))
+
+  map
+}
+
 fn caption(words: Str, x: Int, y: Int) -> Html {
   "<text x='{x}' y='{y}' font-size='4.5' font-weight='bold'>{words}</text>\n"
 }
@@ -160,16 +170,11 @@ const instructions: List<Text> = [
   "There is just one solution, and you never need to guess.",
 ]
 
+const starters_instruction = "Some bridges are given. A single one may need a second."
+
 // Last issue's islands and bridges, to the right of the instructions.
 fn answer(last: Issue) -> Html {
-  puzzle = last.graded.puzzle
-  var map: Html = ""
-  for index, lane in puzzle.lanes {
-    map.add(bridges(lane.span(puzzle.sites), last.graded.answer[index]))
-  }
-
-  map.add(islands(puzzle))
-
+  map = bridged_islands(last.graded.puzzle, last.graded.answer)
   (width, height) = extent(last.sea)
   var html = caption("Answer to No. {last.number}", answer_left, shared_footer_top)
   html.add(
@@ -185,17 +190,19 @@ fn answer(last: Issue) -> Html {
   "{html}\n"
 }
 
-pub fn puzzle_page(title: Str, issue: Issue, last: Issue? = none) -> Text {
+pub fn puzzle_page(title: Str, issue: Issue, last: Issue? = none, starters: Int = 0) -> Text {
   // A page never gives its own answer away.
   proved require if last is some(other) { other.rows() != issue.rows() }
 
   heading = Heading { title, seed: issue.number }
   label = issue.graded.grade.label
-  map = islands(issue.graded.puzzle)
-  other =
-    last else return sheet(heading, label, issue.sea, map, footer("How to play", instructions, 4.2))
+  map = bridged_islands(issue.graded.puzzle, given_bridges(issue.graded, starters))
+  var lines = copy instructions
+  if starters > 0 { lines.push(starters_instruction) }
 
-  var below = footer("How to play", instructions, 3.1, top: shared_footer_top)
+  other = last else return sheet(heading, label, issue.sea, map, footer("How to play", lines, 4.2))
+
+  var below = footer("How to play", lines, 3.1, top: shared_footer_top)
   below.add(answer(other))
   sheet(heading, label, issue.sea, map, below, map_height: shared_map_height)
 }

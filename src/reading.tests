@@ -79,3 +79,33 @@ pub fn printed_bridges(svg: Str, paper: Paper) -> List<Int> {
 
   counts
 }
+
+// The pair of islands that each badge sits between, in the order of their numbers.
+pub fn printed_order(svg: Str, paper: Paper, counts: [Int]) -> List<Size> {
+  var order = List<Size>()
+  for badge in elements(svg, "badge").sorted_by(badge => printed_number(badge)) {
+    expect printed_number(badge) == order.size + 1
+    (x, y) = position(badge)
+    under = paper.pairs
+      .filter(pair => pair.between.has(nearest_cell(x, y)))
+      .map(pair => paper.pair(pair.a, pair.b))
+      .filter(pair => counts[pair] > 0)
+    expect under.size == 1
+    order.push(under[0])
+  }
+
+  order
+}
+
+// For each N from 0 up, the bridges that a key numbers 1 to N.
+pub fn numbered_bridges(key: Str, paper: Paper) -> List<List<Int>> {
+  counts = printed_bridges(key, paper)
+  order = printed_order(key, paper, counts)
+  var drawn = List.filled(counts.size, 0), stages: List<List<Int>> = [drawn]
+  for pair in order {
+    drawn[pair] += counts[pair] / order.count(other => other == pair)
+    stages.push(drawn)
+  }
+
+  stages
+}
