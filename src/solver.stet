@@ -23,6 +23,7 @@ pub fn Attempt.is_finished(self) -> Bool { @bounds.fewest == @bounds.most }
 
 type Solver {
   grade: Grade,
+  given: List<Int>,  // The bridges that are printed in each lane, or empty if there are none.
   bounds: Bounds,
   steps: List<Step> = [],
   // The islands to look at again. It's a stack, so that each step tends to be near the last one.
@@ -91,6 +92,12 @@ fn Solver.build(edit self, puzzle: Puzzle, lane: Size, count: Int) {
   }
 }
 
+fn Solver.build_given(edit self, puzzle: Puzzle) {
+  for lane in 0..@given.size {
+    if @given[lane] > @bounds.fewest[lane] { @build(puzzle, lane, @given[lane]) }
+  }
+}
+
 // Builds every bridge that an island needs, until there are none left. Stops and returns false if
 // there's no room for one.
 fn Solver.build_needed(edit self, puzzle: Puzzle) -> Bool {
@@ -156,7 +163,7 @@ fn Solver.rule_out(edit self, puzzle: Puzzle, cut_off: CutOff) {
 }
 
 // Only argues about cut-off groups when nothing else helps, and only in `cut_off_lanes`.
-fn run(puzzle: Puzzle, grade: Grade, cut_off_lanes: [Size]) -> Attempt {
+fn run(puzzle: Puzzle, grade: Grade, cut_off_lanes: [Size], given: [Int] = []) -> Attempt {
   proved require grade.uses_cut_offs or cut_off_lanes.is_empty()
   claim result.bounds.is_sound(puzzle)
   claim leads_to(puzzle, grade, result.steps, result.bounds.fewest)
@@ -164,10 +171,12 @@ fn run(puzzle: Puzzle, grade: Grade, cut_off_lanes: [Size]) -> Attempt {
 
   var solver = Solver {
     grade,
+    given,
     bounds: Bounds(puzzle),
     pending: indexes(puzzle.sites.size).reversed(),
   }
 
+  solver.build_given(puzzle)
   loop {
     // No step rules out a solution, so if the bounds close in on one, there's no other.
     invariant solver.bounds.is_sound(puzzle)
@@ -188,13 +197,14 @@ fn run(puzzle: Puzzle, grade: Grade, cut_off_lanes: [Size]) -> Attempt {
 
 fn indexes(count: Size) -> List<Size> { List.filled_by(count, index => Size(index)) }
 
-// Goes as far as the grade's arguments can, or until an island can't have its number.
-pub fn solve(puzzle: Puzzle, grade: Grade) -> Attempt {
+// Goes as far as the grade's arguments can, or until an island can't have its number. It starts
+// with the `given` bridges in each lane, which have to be part of every solution.
+pub fn solve(puzzle: Puzzle, grade: Grade, given: [Int] = []) -> Attempt {
   claim result.bounds.is_sound(puzzle)
   claim leads_to(puzzle, grade, result.steps, result.bounds.fewest)
   claim if grade != :hard and not result.is_finished() { is_beyond(puzzle, grade) }
 
-  run(puzzle, grade, indexes(if grade.uses_cut_offs { puzzle.lanes.size } else { 0 }))
+  run(puzzle, grade, indexes(if grade.uses_cut_offs { puzzle.lanes.size } else { 0 }), given)
 }
 
 // The lanes that the steps make a cut-off argument about.

@@ -38,6 +38,12 @@ test "a cut-off group gets past a stall that crossings don't" {
   expect attempt.steps.has(:rule_out(CutOff { lane: 0, supposed: 1, group: [0, 1] }))
 }
 
+test "a given bridge gets past a stall, and may still get a second" {
+  attempt = solve(puzzle_of("1.1\n...\n2.2"), :easy, given: [0, 1, 0, 0])
+  expect attempt.is_finished() and attempt.bounds.fewest == [0, 1, 1, 1]
+  expect solve(puzzle_of("2.2"), :easy, given: [1]).steps == [:build(0, 1), :build(0, 2)]
+}
+
 test "the solver stops at an island that can't have its number" {
   expect solve(puzzle_of("1.4.2"), each(Grade.all)).steps == [:build(0, 1), :build(1, 2)]
 }

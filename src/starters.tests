@@ -1,0 +1,71 @@
+// These tests judge starters from the printed pages, on the model's paper.
+import ./diagrams { puzzle_of, rough_puzzle }
+import ./geometry { Sea }
+import ./issue { Issue }
+import ./key { key_page }
+import ./maker
+import ./model { Paper }
+import ./page { Heading, puzzle_page }
+import ./reading { elements, numbered_bridges, printed_bridges, printed_islands }
+
+type SmallSide = Int where 7 <= it <= 9
+
+fn limit_of(graded: Graded) -> TooManyStarters {
+  expect_room(graded, Int.max_value()) catch limit { return limit }
+  panic("no puzzle takes that many")
+}
+
+// Whether what's left to do on the paper is still a puzzle of this grade.
+fn deserves(paper: Paper, grade: Grade) -> Bool {
+  match grade {
+    :easy => not paper.is_solved()
+    :medium => paper.stalls(sees_crossings: false)
+    :hard => paper.stalls(sees_crossings: true)
+  }
+}
+
+// Tries every number of starters, up to all of the key's.
+fn expect_right_starters(sea: Sea, graded: Graded) {
+  key = key_page(Heading { title: "Bridges", seed: 1 }, sea, graded)
+  paper = Paper(printed_islands(key))
+  most = limit_of(graded).most
+  for count, drawn in numbered_bridges(key, paper) {
+    expect deserves(Paper { ..paper, drawn }, graded.grade) == (count <= most)
+    if count > most {
+      expect expect_room(graded, count) fails limit_of(graded)
+      continue
+    }
+
+    expect_room(graded, count)
+    svg = puzzle_page("Bridges", Issue { number: 1, sea, graded }, starters: count)
+    expect printed_bridges(svg, paper) == drawn
+  }
+}
+
+test "a puzzle takes the key's first bridges just while it keeps its grade" (
+  seed: u32,
+  width: SmallSide,
+  grade: Grade,
+) {
+  sea = Sea { width, height: 7 }
+  expect_right_starters(sea, maker.make(seed, sea, grade))
+}
+
+test "so does a typed puzzle" {
+  graded = Graded.of(rough_puzzle(each(0..1000))) catch _ { return }
+  expect_right_starters(Sea { width: 7, height: 8 }, graded)
+}
+
+test "the first half of a double bridge is one line, centered like any single one" {
+  graded = Graded.of(puzzle_of("3.3.2\n.....\n2...."))
+  expect graded.steps[..2] == [:build(0, 1), :build(1, 1)] and graded.answer == [1, 2, 2]
+
+  issue = Issue { number: 1, sea: Sea { width: 7, height: 7 }, graded }
+  [_, half] = elements(puzzle_page("", issue, starters: 2), "bridge") else panic("two lines")
+  expect half.contains(`x1="0" y1="0" x2="0" y2="200"`)
+}
+
+test "a hard puzzle's starters stop short of the bridge that gives its argument away" {
+  expect limit_of(Graded.of(puzzle_of("1.1\n...\n2.2")))
+    == TooManyStarters { most: 1, obstacle: :too_easy }
+}
