@@ -60,6 +60,8 @@
 - A starter that's the first half of a double bridge is centered like any single one, so that it
   doesn't give the second away.
 - Closing a route because it would cross a starter counts as the argument from crossings.
+- If the search for a decoy reaches its limit, the starters that it couldn't judge are too many, and
+  the message says why.
 - A note that comes before a starter isn't on the puzzle's page, and a later bridge may still need it.
 - The number of starters may be written like a seed, as `03` or `+3`. However large it is, it's too
   many, and not a wrong option.

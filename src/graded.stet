@@ -62,7 +62,8 @@ pub fn Graded.of(puzzle: Puzzle, passes: Int = max_passes) -> Graded {
   notes = if key.is_done { key.steps.count(step => step is :rule_out(_)) } else { key.vital_lanes }
   if notes > max_notes { fail Refusal.no_grade(:too_many_notes) }
 
-  decoys = search(puzzle, :decoys, Bounds(puzzle), passes)
+  var passes_left = passes
+  decoys = search(puzzle, :decoys, Bounds(puzzle), edit passes_left)
   if decoys.found.is_empty() and decoys.is_all { fail Refusal.no_grade(:no_decoy) }
   if decoys.found.is_empty() or not key.is_done { fail Refusal.undecided }
   prove is_decoy(puzzle, decoys.found[0])
@@ -75,7 +76,8 @@ fn reason_for_stall(puzzle: Puzzle, bounds: Bounds, passes: Int) -> Refusal {
   proved require bounds.is_sound(puzzle) and is_beyond(puzzle, :medium) and stalls(puzzle, :hard)
   claim result.is_true_of(puzzle)
 
-  solutions = search(puzzle, :solutions, bounds, passes)
+  var passes_left = passes
+  solutions = search(puzzle, :solutions, bounds, edit passes_left)
   if solutions.found is [first, second, ..] {
     for index, lane in puzzle.lanes {
       if first[index] != second[index] { return :several_solutions(lane.span(puzzle.sites)) }

@@ -417,6 +417,7 @@ test "too many starters are refused with the most, and nothing is printed or wri
     (chain, "+04", 2),
     (chain, "99999999999999999999", 2),
     (two_islands, "1", 0),
+    (ring, "3", 2),
   )
   out = each("", "--out o")
   with_tool(() => {

@@ -37,13 +37,15 @@ type Search {
   dead_ends: List<Int>,  // For each island, how often it couldn't have its number.
 }
 
-// Looks within the bounds, until it has found enough or runs out of passes.
-pub fn search(puzzle: Puzzle, goal: Goal, bounds: Bounds, passes: Int) -> Findings {
+// Looks within the bounds, until it has found enough or runs out of passes. It takes those that it
+// uses out of `passes`, so that several searches can share a limit.
+pub fn search(puzzle: Puzzle, goal: Goal, bounds: Bounds, edit passes: Int) -> Findings {
   claim every bridges in result.found { goal.includes(puzzle, bridges) }
   claim if result.is_all { goal.is_covered(puzzle, bounds, result.found) }
 
   var state = Search { goal, passes_left: passes, dead_ends: List.filled(puzzle.sites.size, 0) }
   is_all = state.explore(puzzle, bounds)
+  passes = state.passes_left
 
   Findings { found: take state.found, is_all }
 }
@@ -51,7 +53,8 @@ pub fn search(puzzle: Puzzle, goal: Goal, bounds: Bounds, passes: Int) -> Findin
 pub fn has_decoy(puzzle: Puzzle) -> Bool {
   claim if result { needs_connecting(puzzle) }
 
-  not search(puzzle, :decoys, Bounds(puzzle), max_passes).found.is_empty()
+  var passes = max_passes
+  not search(puzzle, :decoys, Bounds(puzzle), edit passes).found.is_empty()
 }
 
 // Returns true if it tried everything within the bounds.

@@ -21,7 +21,8 @@ test "a decoy is found just when trying every possibility finds one" (seed: u32,
 }
 
 fn findings(puzzle: Puzzle, goal: Goal, passes: Int = max_passes) -> Findings {
-  search(puzzle, goal, Bounds(puzzle), passes)
+  var passes_left = passes
+  search(puzzle, goal, Bounds(puzzle), edit passes_left)
 }
 
 test "a search finds no solution, one, or two of several" {
@@ -46,6 +47,12 @@ test "a search finds as many as it should, or says that it stopped short" (
 
   short = findings(puzzle, goal, passes: few % 16)
   expect if short.is_all { short.found.size == count } else { short.found.size <= count }
+}
+
+test "a search uses up passes, so that the next has fewer" {
+  puzzle = puzzle_of("2.2\n...\n2.2")
+  var passes = 100
+  expect search(puzzle, :solutions, Bounds(puzzle), edit passes).is_all and 0 < passes < 100
 }
 
 test "a search gives up when its passes run out" {

@@ -10,17 +10,18 @@ import ./reading { elements, numbered_bridges, printed_bridges, printed_islands 
 
 type SmallSide = Int where 7 <= it <= 9
 
-fn limit_of(graded: Graded) -> TooManyStarters {
-  expect_room(graded, Int.max_value()) catch limit { return limit }
+fn limit_of(graded: Graded, passes: Int = max_passes) -> TooManyStarters {
+  expect_room(graded, Int.max_value(), passes) catch limit { return limit }
   panic("no puzzle takes that many")
 }
 
 // Whether what's left to do on the paper is still a puzzle of this grade.
-fn deserves(paper: Paper, grade: Grade) -> Bool {
+fn deserves(paper: Paper, grade: Grade, decoys: [List<Int>]) -> Bool {
   match grade {
     :easy => not paper.is_solved()
     :medium => paper.stalls(sees_crossings: false)
     :hard => paper.stalls(sees_crossings: true)
+      and decoys.any(decoy => every pair, count in paper.drawn { count <= decoy[pair] })
   }
 }
 
@@ -28,9 +29,10 @@ fn deserves(paper: Paper, grade: Grade) -> Bool {
 fn expect_right_starters(sea: Sea, graded: Graded) {
   key = key_page(Heading { title: "Bridges", seed: 1 }, sea, graded)
   paper = Paper(printed_islands(key))
+  decoys = paper.completions().filter(drawn => not Paper { ..paper, drawn }.is_solved())
   most = limit_of(graded).most
   for count, drawn in numbered_bridges(key, paper) {
-    expect deserves(Paper { ..paper, drawn }, graded.grade) == (count <= most)
+    expect deserves(Paper { ..paper, drawn }, graded.grade, decoys) == (count <= most)
     if count > most {
       expect expect_room(graded, count) fails limit_of(graded)
       continue
@@ -68,4 +70,24 @@ test "the first half of a double bridge is one line, centered like any single on
 test "a hard puzzle's starters stop short of the bridge that gives its argument away" {
   expect limit_of(Graded.of(puzzle_of("1.1\n...\n2.2")))
     == TooManyStarters { most: 1, obstacle: :too_easy }
+}
+
+// With nine starters this still stalls the solver, but its numbers alone allow only its answer.
+const loses_its_decoy = "2..3..2\n.2.....\n....1.3\n2......\n.3.5..2\n.......\n2..5.2."
+
+test "a hard puzzle's starters have to leave it a decoy" {
+  graded = Graded.of(puzzle_of(loses_its_decoy))
+  expect limit_of(graded) == TooManyStarters { most: 8, obstacle: :no_decoy }
+  expect_right_starters(Sea { width: 7, height: 7 }, graded)
+}
+
+test "a search that's cut short allows no more starters, and says that it's undecided" {
+  graded = Graded.of(puzzle_of(loses_its_decoy))
+  expect limit_of(graded, passes: 0) == TooManyStarters { most: 0, obstacle: :undecided }
+
+  for passes in 0..100 {
+    limit = limit_of(graded, passes)
+    expect limit == limit_of(graded) or (limit.obstacle == :undecided and limit.most <= 8)
+    expect_room(graded, limit.most, passes)
+  }
 }
