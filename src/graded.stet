@@ -22,14 +22,14 @@ pub type Graded {
     if is_solution(@puzzle, other) { other == @answer }
   }
   // The key's order can be followed with the grade's own arguments, and it ends at the answer.
-  claim leads_to(@puzzle, @grade, @steps, @answer)
+  claim leads_to(@puzzle, @grade, @steps, @answer, given: [])
   claim if @grade == :hard { stalls(@puzzle, :medium) }
   claim if @grade != :easy { stalls(@puzzle, :easy) }
   // A stall isn't just this solver's: no steps of a lower grade would solve the puzzle.
-  claim if @grade == :hard { is_beyond(@puzzle, :medium) }
-  claim if @grade != :easy { is_beyond(@puzzle, :easy) }
+  claim if @grade == :hard { is_beyond(@puzzle, :medium, given: []) }
+  claim if @grade != :easy { is_beyond(@puzzle, :easy, given: []) }
   // Nor would any other argument solve a hard puzzle, unless it kept the map connected.
-  claim if @grade == :hard { needs_connecting(@puzzle) }
+  claim if @grade == :hard { needs_connecting(@puzzle, given: []) }
   claim if @grade == :hard { @steps.count(step => step is :rule_out(_)) <= 10 }
 
 fn stalls(puzzle: Puzzle, grade: Grade) -> Bool { not solve(puzzle, grade).is_finished() }
@@ -73,7 +73,9 @@ pub fn Graded.of(puzzle: Puzzle, passes: Int = max_passes) -> Graded {
 
 // Why a puzzle is refused, when all of the solver's arguments only got as far as `bounds`.
 fn reason_for_stall(puzzle: Puzzle, bounds: Bounds, passes: Int) -> Refusal {
-  proved require bounds.is_sound(puzzle) and is_beyond(puzzle, :medium) and stalls(puzzle, :hard)
+  proved require bounds.is_sound(puzzle)
+    and is_beyond(puzzle, :medium, given: [])
+    and stalls(puzzle, :hard)
   claim result.is_true_of(puzzle)
 
   var passes_left = passes

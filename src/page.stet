@@ -6,7 +6,7 @@ import unicode
 import ./geometry { Point, Sea, Span }
 import ./issue { Issue }
 import ./puzzle { Puzzle }
-import ./starters { given_bridges }
+import ./starters { given_bridges, is_unspoiled }
 
 pub const ink = "#12355b"
 pub const cell = 100
@@ -193,6 +193,10 @@ fn answer(last: Issue) -> Html {
 pub fn puzzle_page(title: Str, issue: Issue, last: Issue? = none, starters: Int = 0) -> Text {
   // A page never gives its own answer away.
   proved require if last is some(other) { other.rows() != issue.rows() }
+
+  // Nor do its starters finish the puzzle, or make its grade untrue.
+  proved require starters == 0
+    or (starters > 0 and is_unspoiled(issue.graded, given_bridges(issue.graded, starters)))
 
   heading = Heading { title, seed: issue.number }
   label = issue.graded.grade.label

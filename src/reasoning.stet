@@ -5,11 +5,11 @@ part proofs/never_guesses, proofs/stalls
 import ./cut_off { CutOff }
 import ./groups { is_one_piece, is_partial, is_sealed }
 import ./puzzle { Puzzle, are_crossed }
-import ./solution { is_solution }
+import ./solution { has_bridges, is_solution, is_safe_to_give }
 import ./solver { Grade, Step }
 
-// A reader's pencil marks on each lane: the bridges that are drawn, and the limits that a crossing
-// or a note has put on it.
+// A reader's pencil marks on each lane: the bridges that are drawn, and the limits that a crossing,
+// a note or a given bridge has put on it.
 pub spec data Marks { drawn: List<Int>, at_least: List<Int>, at_most: List<Int> }
 
 pub spec fn Marks.fits(self, puzzle: Puzzle) -> Bool {
@@ -21,6 +21,17 @@ pub spec fn blank(puzzle: Puzzle) -> Marks {
 
   zeros = puzzle.lanes.map(_ => 0)
   Marks { drawn: zeros, at_least: zeros, at_most: puzzle.lanes.map(_ => 2) }
+}
+
+// A page on which nothing is drawn yet, and each lane has to get at least its given bridges.
+pub spec fn opening(puzzle: Puzzle, given: [Int]) -> Marks {
+  claim result.fits(puzzle)
+
+  if given.size == puzzle.lanes.size {
+    Marks { ..blank(puzzle), at_least: given }
+  } else {
+    blank(puzzle)
+  }
 }
 
 // How many more bridges the island has to have.
@@ -167,33 +178,41 @@ pub spec fn Marks.after(self, puzzle: Puzzle, grade: Grade, step: Step) -> Marks
   }
 }
 
-pub spec fn marks_after(puzzle: Puzzle, grade: Grade, steps: [Step]) -> Marks {
+// `given` has the bridges that are printed in each lane, or is empty. A step may draw any of them.
+pub spec fn marks_after(puzzle: Puzzle, grade: Grade, steps: [Step], given: [Int]) -> Marks {
   claim result.fits(puzzle)
   claim every count in result.drawn { count >= 0 }
 
-  last = steps.last() else return blank(puzzle)
-  marks_after(puzzle, grade, steps[..steps.size - 1]).after(puzzle, grade, last)
+  last = steps.last() else return opening(puzzle, given)
+  marks_after(puzzle, grade, steps[..steps.size - 1], given).after(puzzle, grade, last)
 }
 
 // Each step follows from those before it, by one of the grade's arguments.
-pub spec fn is_workable(puzzle: Puzzle, grade: Grade, steps: [Step]) -> Bool {
+pub spec fn is_workable(puzzle: Puzzle, grade: Grade, steps: [Step], given: [Int]) -> Bool {
   last = steps.last() else return true
   before = steps[..steps.size - 1]
 
-  is_workable(puzzle, grade, before)
-    and marks_after(puzzle, grade, before).justifies(puzzle, grade, last)
+  is_workable(puzzle, grade, before, given)
+    and marks_after(puzzle, grade, before, given).justifies(puzzle, grade, last)
 }
 
-// The steps can be followed from a blank page, and draw exactly these bridges.
-pub spec fn leads_to(puzzle: Puzzle, grade: Grade, steps: [Step], bridges: [Int]) -> Bool {
-  is_workable(puzzle, grade, steps) and marks_after(puzzle, grade, steps).drawn == bridges
+// The steps can be followed from a page that has only what's given, and draw exactly these bridges.
+pub spec fn leads_to(
+  puzzle: Puzzle,
+  grade: Grade,
+  steps: [Step],
+  bridges: [Int],
+  given: [Int],
+) -> Bool {
+  is_workable(puzzle, grade, steps, given)
+    and marks_after(puzzle, grade, steps, given).drawn == bridges
 }
 
 // The grade's arguments can't solve the puzzle, whichever steps are taken and in whatever order.
-pub spec fn is_beyond(puzzle: Puzzle, grade: Grade) -> Bool {
+pub spec fn is_beyond(puzzle: Puzzle, grade: Grade, given: [Int]) -> Bool {
   every steps: List<Step> {
     every bridges: List<Int> {
-      not (leads_to(puzzle, grade, steps, bridges) and is_solution(puzzle, bridges))
+      not (leads_to(puzzle, grade, steps, bridges, given) and is_solution(puzzle, bridges))
     }
   }
 }
@@ -215,17 +234,34 @@ spec fn Marks.allows(self, puzzle: Puzzle, bridges: [Int]) -> Bool {
 }
 
 // A workable step is never a guess: it's right for every solution, even if there are several.
-pub proof fn never_guesses(puzzle: Puzzle, grade: Grade, steps: [Step], bridges: [Int]) {
-  require is_workable(puzzle, grade, steps), is_solution(puzzle, bridges)
-  claim marks_after(puzzle, grade, steps).allows(puzzle, bridges)
+pub proof fn never_guesses(
+  puzzle: Puzzle,
+  grade: Grade,
+  steps: [Step],
+  bridges: [Int],
+  given: [Int],
+) {
+  require is_workable(puzzle, grade, steps, given), is_solution(puzzle, bridges)
+  require has_bridges(bridges, given)
+  claim marks_after(puzzle, grade, steps, given).allows(puzzle, bridges)
 
   if steps.last() is some(last) {
     before = steps[..steps.size - 1]
-    never_guesses(puzzle, grade, before, bridges)
-    marks = marks_after(puzzle, grade, before)
+    never_guesses(puzzle, grade, before, bridges, given)
+    marks = marks_after(puzzle, grade, before, given)
     match last {
       :build(lane, count) => build_is_right(puzzle, grade, marks, lane, count, bridges)
       :rule_out(note) => note_is_right(puzzle, grade, marks, note, bridges)
     }
+  }
+}
+
+// Workable steps can be stopped anywhere.
+pub proof fn starts_workably(puzzle: Puzzle, grade: Grade, steps: [Step], done: Int) {
+  require is_workable(puzzle, grade, steps, given: []), 0 <= done <= steps.size
+  claim is_workable(puzzle, grade, steps[..done], given: [])
+
+  if done < steps.size {
+    starts_workably(puzzle, grade, steps[..steps.size - 1], done)
   }
 }

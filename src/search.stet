@@ -51,7 +51,7 @@ pub fn search(puzzle: Puzzle, goal: Goal, bounds: Bounds, edit passes: Int) -> F
 }
 
 pub fn has_decoy(puzzle: Puzzle) -> Bool {
-  claim if result { needs_connecting(puzzle) }
+  claim if result { needs_connecting(puzzle, given: []) }
 
   var passes = max_passes
   not search(puzzle, :decoys, Bounds(puzzle), edit passes).found.is_empty()

@@ -19,14 +19,27 @@ pub spec fn is_only_solution(puzzle: Puzzle, bridges: [Int]) -> Bool {
   }
 }
 
+// Each lane has at least the bridges that are given for it.
+pub spec fn has_bridges(bridges: [Int], given: [Int]) -> Bool {
+  given.size <= bridges.size and every lane, count in given { count <= bridges[lane] }
+}
+
+// There's a count for every lane or for none, and they rule out no solution.
+pub spec fn is_safe_to_give(puzzle: Puzzle, given: [Int]) -> Bool {
+  (given.is_empty() or given.size == puzzle.lanes.size) and every bridges: List<Int> {
+    if is_solution(puzzle, bridges) { has_bridges(bridges, given) }
+  }
+}
+
 // The bridges would be a solution, if only they didn't leave some islands apart.
 pub spec fn is_decoy(puzzle: Puzzle, bridges: [Int]) -> Bool {
   is_complete(puzzle, bridges) and not connects_all(puzzle, bridges)
 }
 
-// Only the rule that the islands are connected can tell some wrong answer from a right one.
-pub spec fn needs_connecting(puzzle: Puzzle) -> Bool {
-  any bridges: List<Int> { is_decoy(puzzle, bridges) }
+// Only the rule that the islands are connected can tell some wrong answer from a right one, even
+// with the given bridges.
+pub spec fn needs_connecting(puzzle: Puzzle, given: [Int]) -> Bool {
+  any bridges: List<Int> { is_decoy(puzzle, bridges) and has_bridges(bridges, given) }
 }
 
 // Every rule is kept, except perhaps that the islands are connected.

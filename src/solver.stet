@@ -3,7 +3,7 @@ import ./bounds { Bounds, stays_settled }
 import ./cut_off { CutOff, simplest_cut_off }
 import ./puzzle { Puzzle }
 import ./reasoning { is_beyond, is_workable, leads_to, marks_after, stall_is_real }
-import ./solution { is_solution, is_unsolvable }
+import ./solution { has_bridges, is_safe_to_give, is_solution, is_unsolvable }
 
 // Each grade allows the arguments of those before it, and one more. Easy has only capacity.
 pub table Grade | label: Str | uses_crossings: Bool | uses_cut_offs: Bool {
@@ -32,8 +32,8 @@ type Solver {
 
 // A reader could have taken each step so far, and would now know just what the solver does.
 spec fn Solver.can_be_followed(self, puzzle: Puzzle) -> Bool {
-  is_workable(puzzle, @grade, @steps)
-    and @bounds.mirrors(puzzle, marks_after(puzzle, @grade, @steps))
+  is_workable(puzzle, @grade, @steps, @given)
+    and @bounds.mirrors(puzzle, marks_after(puzzle, @grade, @steps, @given))
 }
 
 // The island forces nothing more, or else it'll be looked at again.
@@ -64,12 +64,14 @@ fn Solver.revisit_all(edit self, puzzle: Puzzle, lanes: [Size]) {
 
 fn Solver.build(edit self, puzzle: Puzzle, lane: Size, count: Int) {
   proved require @can_be_followed(puzzle) and count > 0
-  proved require marks_after(puzzle, @grade, @steps).justifies(puzzle, @grade, :build(lane, count))
-  claim @can_be_followed(puzzle) and @grade == old @grade
+  proved require marks_after(puzzle, @grade, @steps, @given)
+    .justifies(puzzle, @grade, :build(lane, count))
+  claim @can_be_followed(puzzle) and @grade == old @grade and @given == old @given
   claim every bridges: List<Int> {
     if (old @bounds).admits(puzzle, bridges) and count <= bridges[lane] { @bounds.allows(bridges) }
   }
 
+  claim @steps == old @steps + [:build(lane, count)]
   claim @pending.has(puzzle.lanes[lane].from) and @pending.has(puzzle.lanes[lane].to)
   claim every island in 0..puzzle.sites.size {
     if (old self).is_seen_to(puzzle, island) { @is_seen_to(puzzle, island) }
@@ -93,7 +95,20 @@ fn Solver.build(edit self, puzzle: Puzzle, lane: Size, count: Int) {
 }
 
 fn Solver.build_given(edit self, puzzle: Puzzle) {
+  proved require @bounds.is_sound(puzzle) and @can_be_followed(puzzle) and @steps.is_empty()
+  proved require is_safe_to_give(puzzle, @given)
+  proved require every island in 0..puzzle.sites.size { @is_seen_to(puzzle, island) }
+  claim @bounds.is_sound(puzzle) and @can_be_followed(puzzle)
+  claim @grade == old @grade and @given == old @given and has_bridges(@bounds.fewest, @given)
+  claim every island in 0..puzzle.sites.size { @is_seen_to(puzzle, island) }
+
   for lane in 0..@given.size {
+    invariant @bounds.is_sound(puzzle) and @can_be_followed(puzzle)
+    invariant @grade == old @grade and @given == old @given
+    invariant has_bridges(@bounds.fewest, @given[..lane])
+    invariant @given.is_empty() or marks_after(puzzle, @grade, @steps, @given).at_least == @given
+    invariant every island in 0..puzzle.sites.size { @is_seen_to(puzzle, island) }
+
     if @given[lane] > @bounds.fewest[lane] { @build(puzzle, lane, @given[lane]) }
   }
 }
@@ -103,7 +118,11 @@ fn Solver.build_given(edit self, puzzle: Puzzle) {
 fn Solver.build_needed(edit self, puzzle: Puzzle) -> Bool {
   proved require @bounds.is_sound(puzzle) and @can_be_followed(puzzle)
   proved require every island in 0..puzzle.sites.size { @is_seen_to(puzzle, island) }
-  claim @bounds.is_sound(puzzle) and @can_be_followed(puzzle) and @grade == old @grade
+  claim @bounds.is_sound(puzzle)
+    and @can_be_followed(puzzle)
+    and @grade == old @grade
+    and @given == old @given
+  claim has_bridges(@bounds.fewest, old @bounds.fewest)
   claim if result {
     every island, lanes in puzzle.lanes_at { @bounds.is_settled(puzzle, island, lanes) }
   } else {
@@ -140,7 +159,10 @@ fn Solver.rule_out(edit self, puzzle: Puzzle, cut_off: CutOff) {
     @bounds.is_settled(puzzle, island, lanes)
   }
 
-  claim @bounds.is_sound(puzzle) and @can_be_followed(puzzle) and @grade == old @grade
+  claim @bounds.is_sound(puzzle)
+    and @can_be_followed(puzzle)
+    and @grade == old @grade
+    and @given == old @given
   claim every island in 0..puzzle.sites.size { @is_seen_to(puzzle, island) }
 
   lane = cut_off.lane
@@ -165,9 +187,10 @@ fn Solver.rule_out(edit self, puzzle: Puzzle, cut_off: CutOff) {
 // Only argues about cut-off groups when nothing else helps, and only in `cut_off_lanes`.
 fn run(puzzle: Puzzle, grade: Grade, cut_off_lanes: [Size], given: [Int] = []) -> Attempt {
   proved require grade.uses_cut_offs or cut_off_lanes.is_empty()
+  proved require is_safe_to_give(puzzle, given)
   claim result.bounds.is_sound(puzzle)
-  claim leads_to(puzzle, grade, result.steps, result.bounds.fewest)
-  claim if grade != :hard and not result.is_finished() { is_beyond(puzzle, grade) }
+  claim leads_to(puzzle, grade, result.steps, result.bounds.fewest, given)
+  claim if grade != :hard and not result.is_finished() { is_beyond(puzzle, grade, given) }
 
   var solver = Solver {
     grade,
@@ -180,6 +203,7 @@ fn run(puzzle: Puzzle, grade: Grade, cut_off_lanes: [Size], given: [Int] = []) -
   loop {
     // No step rules out a solution, so if the bounds close in on one, there's no other.
     invariant solver.bounds.is_sound(puzzle)
+    invariant if grade != :hard { has_bridges(solver.bounds.fewest, given) }
 
     if not solver.build_needed(puzzle) { break }
     cut_off = simplest_cut_off(puzzle, solver.bounds, cut_off_lanes) else break
@@ -187,9 +211,9 @@ fn run(puzzle: Puzzle, grade: Grade, cut_off_lanes: [Size], given: [Int] = []) -
   }
 
   prove if grade != :hard and solver.bounds.fewest != solver.bounds.most {
-    is_beyond(puzzle, grade)
+    is_beyond(puzzle, grade, given)
   } by {
-    if not is_unsolvable(puzzle) { stall_is_real(puzzle, grade, solver.steps) }
+    if not is_unsolvable(puzzle) { stall_is_real(puzzle, grade, solver.steps, given) }
   }
 
   Attempt { bounds: take solver.bounds, steps: take solver.steps }
@@ -200,9 +224,10 @@ fn indexes(count: Size) -> List<Size> { List.filled_by(count, index => Size(inde
 // Goes as far as the grade's arguments can, or until an island can't have its number. It starts
 // with the `given` bridges in each lane, which have to be part of every solution.
 pub fn solve(puzzle: Puzzle, grade: Grade, given: [Int] = []) -> Attempt {
+  proved require is_safe_to_give(puzzle, given)
   claim result.bounds.is_sound(puzzle)
-  claim leads_to(puzzle, grade, result.steps, result.bounds.fewest)
-  claim if grade != :hard and not result.is_finished() { is_beyond(puzzle, grade) }
+  claim leads_to(puzzle, grade, result.steps, result.bounds.fewest, given)
+  claim if grade != :hard and not result.is_finished() { is_beyond(puzzle, grade, given) }
 
   run(puzzle, grade, indexes(if grade.uses_cut_offs { puzzle.lanes.size } else { 0 }), given)
 }
@@ -234,8 +259,8 @@ pub data Reworked { steps: List<Step>, is_done: Bool, vital_lanes: Int }
 // reworks the steps of a finished attempt, so that every lane that's argued about matters.
 pub fn without_detours(puzzle: Puzzle, finished: Attempt, trials: Int = max_trials) -> Reworked {
   claim every answer: List<Int> {
-    if is_solution(puzzle, answer) and leads_to(puzzle, :hard, finished.steps, answer) {
-      leads_to(puzzle, :hard, result.steps, answer)
+    if is_solution(puzzle, answer) and leads_to(puzzle, :hard, finished.steps, answer, given: []) {
+      leads_to(puzzle, :hard, result.steps, answer, given: [])
     }
   }
 

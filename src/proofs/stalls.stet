@@ -4,22 +4,23 @@ part of reasoning
 
 // If some steps get stuck while a lane is undecided, then nothing short of a note solves the
 // puzzle.
-pub proof fn stall_is_real(puzzle: Puzzle, grade: Grade, taken: [Step]) {
-  spec stuck = marks_after(puzzle, grade, taken)
+pub proof fn stall_is_real(puzzle: Puzzle, grade: Grade, taken: [Step], given: [Int]) {
+  spec stuck = marks_after(puzzle, grade, taken, given)
 
-  require grade != :hard, is_workable(puzzle, grade, taken), stuck.is_stuck(puzzle)
+  require grade != :hard, is_workable(puzzle, grade, taken, given), stuck.is_stuck(puzzle)
   require stuck.drawn != stuck.capacities(puzzle)
+  require is_safe_to_give(puzzle, given), has_bridges(stuck.drawn, given)
 
-  claim is_beyond(puzzle, grade)
+  claim is_beyond(puzzle, grade, given)
 
   prove every steps: List<Step> {
     every bridges: List<Int> {
-      not (leads_to(puzzle, grade, steps, bridges) and is_solution(puzzle, bridges))
+      not (leads_to(puzzle, grade, steps, bridges, given) and is_solution(puzzle, bridges))
     }
   } by {
-    if leads_to(puzzle, grade, steps, bridges) and is_solution(puzzle, bridges) {
-      stays_behind(puzzle, grade, steps, taken)
-      never_guesses(puzzle, grade, taken, bridges)
+    if leads_to(puzzle, grade, steps, bridges, given) and is_solution(puzzle, bridges) {
+      stays_behind(puzzle, grade, steps, taken, given)
+      never_guesses(puzzle, grade, taken, bridges, given)
       prove stuck.drawn == bridges
     }
   }
@@ -29,23 +30,24 @@ pub proof fn stall_is_real(puzzle: Puzzle, grade: Grade, taken: [Step]) {
 spec fn Marks.is_behind(self, puzzle: Puzzle, other: Marks) -> Bool {
   @fits(puzzle) and other.fits(puzzle) and every lane in 0..puzzle.lanes.size {
     @drawn[lane] <= other.drawn[lane]
-      and @at_least[lane] == 0
+      and @at_least[lane] <= other.drawn[lane]
       and @at_most[lane] >= other.at_most[lane]
   }
 }
 
-proof fn stays_behind(puzzle: Puzzle, grade: Grade, steps: [Step], taken: [Step]) {
-  spec stuck = marks_after(puzzle, grade, taken)
+proof fn stays_behind(puzzle: Puzzle, grade: Grade, steps: [Step], taken: [Step], given: [Int]) {
+  spec stuck = marks_after(puzzle, grade, taken, given)
 
-  require grade != :hard, is_workable(puzzle, grade, steps), stuck.is_stuck(puzzle)
+  require grade != :hard, is_workable(puzzle, grade, steps, given), stuck.is_stuck(puzzle)
+  require has_bridges(stuck.drawn, given)
 
-  claim marks_after(puzzle, grade, steps).is_behind(puzzle, stuck)
+  claim marks_after(puzzle, grade, steps, given).is_behind(puzzle, stuck)
 
-  limits_are_marked(puzzle, grade, taken)
+  limits_are_marked(puzzle, grade, taken, given)
   if steps.last() is some(last) {
     before = steps[..steps.size - 1]
-    stays_behind(puzzle, grade, before, taken)
-    marks = marks_after(puzzle, grade, before)
+    stays_behind(puzzle, grade, before, taken, given)
+    marks = marks_after(puzzle, grade, before, given)
     if last is :build(lane, count) {
       forces_less(puzzle, marks, stuck, puzzle.lanes[lane].from, lane)
       forces_less(puzzle, marks, stuck, puzzle.lanes[lane].to, lane)
@@ -56,8 +58,8 @@ proof fn stays_behind(puzzle: Puzzle, grade: Grade, steps: [Step], taken: [Step]
 }
 
 // No lane takes more than two bridges, and above easy, a lane that a bridge crosses takes none.
-proof fn limits_are_marked(puzzle: Puzzle, grade: Grade, steps: [Step]) {
-  spec marks = marks_after(puzzle, grade, steps)
+proof fn limits_are_marked(puzzle: Puzzle, grade: Grade, steps: [Step], given: [Int]) {
+  spec marks = marks_after(puzzle, grade, steps, given)
   claim every limit in marks.at_most { limit <= 2 }
   claim if grade != :easy {
     every i, built in puzzle.lanes {
@@ -67,7 +69,9 @@ proof fn limits_are_marked(puzzle: Puzzle, grade: Grade, steps: [Step]) {
     }
   }
 
-  if not steps.is_empty() { limits_are_marked(puzzle, grade, steps[..steps.size - 1]) }
+  if not steps.is_empty() {
+    limits_are_marked(puzzle, grade, steps[..steps.size - 1], given)
+  }
 }
 
 proof fn forces_less(puzzle: Puzzle, marks: Marks, ahead: Marks, island: Int, lane: Int) {
