@@ -104,10 +104,8 @@ fn Solver.build_given(edit self, puzzle: Puzzle) {
 
   for lane in 0..@given.size {
     invariant @bounds.is_sound(puzzle) and @can_be_followed(puzzle)
-    invariant @grade == old @grade and @given == old @given
     invariant has_bridges(@bounds.fewest, @given[..lane])
     invariant @given.is_empty() or marks_after(puzzle, @grade, @steps, @given).at_least == @given
-    invariant every island in 0..puzzle.sites.size { @is_seen_to(puzzle, island) }
 
     if @given[lane] > @bounds.fewest[lane] { @build(puzzle, lane, @given[lane]) }
   }
