@@ -20,5 +20,14 @@ for grade in easy medium hard; do
     "$PROGRAM" --check kept.txt | grep "^No. 1: $grade, $1 by $2, " > /dev/null
     "$PROGRAM" --seed 2 --last kept.txt > next.svg
     test "$(grep -c 'class="bridge"' next.svg)" -eq "$(grep -c 'class="bridge"' key.svg)"
+
+    # The most starters that a refusal names are printed, and one more isn't.
+    most=$("$PROGRAM" --from kept.txt --starters 9999 2>&1 | sed -n 's/.*at most \([0-9]*\),.*/\1/p')
+    timeout 10 "$PROGRAM" --from kept.txt --starters "$most" --key again.svg > started.svg
+    cmp again.svg key.svg
+    lines=$(grep -c 'class="bridge"' started.svg)
+    test "$lines" -ge "$most"
+    test "$lines" -lt "$(grep -c 'class="bridge"' key.svg)"
+    "$PROGRAM" --from kept.txt --starters $((most + 1)) 2>&1 | grep -q "too many starters"
   done
 done
