@@ -10,6 +10,7 @@ Build it with `stet build`, which writes tmp/main.
     tmp/main --grade easy --width 9 --height 13 --title "Island Hopping" --out puzzle.svg
     tmp/main --seed 42 --save 42.txt --last 41.txt --out puzzle.svg
     tmp/main --from 42.txt --last 41.txt --out reprint.svg
+    tmp/main --from 42.txt --starters 5 --out puzzle.svg
     tmp/main --check typed.txt
 
 | Option | Meaning | Default |
@@ -18,6 +19,7 @@ Build it with `stet build`, which writes tmp/main.
 | `--width`, `--height` | The map's size, from 7 to 26 cells | 11 |
 | `-s`, `--seed` | The puzzle's number, such as the issue's, which is printed on both pages | random |
 | `--title` | The heading | Bridges |
+| `--starters` | How many of the key's first bridges to draw on the puzzle's map | 0 |
 | `-o`, `--out` | Where to save the puzzle | it's printed |
 | `-k`, `--key` | Where to save the key | no key |
 | `--save` | Where to keep the puzzle as text | it isn't kept |
@@ -28,7 +30,7 @@ Build it with `stet build`, which writes tmp/main.
 The same seed, grade and size make the same puzzle again. Most take well under a second, and an easy
 one on the largest map takes a few seconds. The exit code is 2 for a wrong option, such as an output
 that would replace another file of the run. It's 1 if a file was refused or couldn't be read or
-saved, or no puzzle was found.
+saved, no puzzle was found, or there were too many starters.
 
 ## Puzzle files
 A file has the puzzle's number, and then its rows, with 1 to 8 for an island and a dot for water.
@@ -69,6 +71,16 @@ adds or moves islands and tries again. A puzzle gets the lowest grade whose argu
   explains each of these in a note, and marks the next bridge's number in orange. A hard puzzle
   always has a decoy, which meets every number without a crossing but leaves some islands apart.
 
+## Starters
+`--starters N` draws the bridges that the key numbers 1 to N, and adds a line about them to "How to
+play". They aren't kept in a puzzle file, so give `--from` the same N to get the same page.
+
+The command refuses with `too many starters`, and says the most that the puzzle can take, if they
+would leave no bridge to draw, or **make its grade untrue.** With its starters drawn, a medium puzzle
+still has to need crossings, and a hard one still has to need cut-off groups and have a decoy. On
+the usual map, that tends to allow some 25 or 30. The search for those decoys has 100,000 passes in
+all. If they run out, the message says so, and gives the most that it's sure of.
+
 ## What's proved, and what isn't
 **Proved,** for every puzzle that's handed to the drawing code, whether it was made or read from a
 file (src/graded.stet):
@@ -97,6 +109,15 @@ geometry. Such a step is proved never to be a guess: it's right for every soluti
 - With `no grade`, it has exactly one, and is beyond medium. If the reason is that the solver stalls
   or that there's no decoy, that's so. That a key would need more than ten notes is only tested.
 
+**Proved,** for the starters that are handed to the drawing code (src/starters.stet):
+- They're just the bridges that the puzzle's steps have drawn when N of those steps have built
+  something, and they're part of the answer. That the key's page numbers those same steps is only
+  tested.
+- They aren't the whole answer. Starting from them, no steps of capacity solve a medium puzzle, and
+  no steps of capacity and crossings solve a hard one, which also has a decoy that includes them.
+- After `too many starters`, the most that's named would meet those rules, and one more wouldn't,
+  unless the search reached its limit. That no still larger number would is only tested.
+
 **Checked on every run,** by a check that's proved to match the rules (src/solution.stet): the
 solution's bridges are single or double, run straight, never cross or pass over an island, give each
 island exactly its number, and connect every island. A hard puzzle is only let through once
@@ -112,9 +133,9 @@ error might solve one without using crossings.
 
 **Only tested,** mostly against a plain model that shares no code with the program:
 - The definitions of "straight" and "passes over" that the proofs rest on (src/geometry.stet).
-- The pages show the puzzle, the answer and the steps that they were given. The tests play the key
-  from its SVG, by its numbers, its orange marks, the words of its notes and the labels on its
-  edges.
+- The pages show the puzzle, the starters, the answer and the steps that they were given. The tests
+  play the key from its SVG, by its numbers, its orange marks, the words of its notes and the labels
+  on its edges.
 - Where a choice would cut off several groups, its note is about the smallest.
 - The map and the text lie on the page, the title stays clear of the ferry, and islands, labels,
   numbers and the two lines of a double bridge keep apart. Text is measured in Helvetica's widths,
@@ -123,5 +144,6 @@ error might solve one without using crossings.
   the smallest and the largest, the number of routes with notes rises with the map.
 - Reading and writing puzzle files, the line that a mistake is on, and what `--check` prints.
 - Last issue's answer is drawn as it was found, below the map, with its cells at least 3 mm apart.
+- `--starters` changes no puzzle, key, saved file or last issue's answer, and 0 changes nothing.
 - No file causes a panic or takes ten seconds. The slowest that we could breed takes under four.
 - Two names are known to be one file through links, other spellings and redirection.
