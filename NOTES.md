@@ -24,8 +24,8 @@
 10. No file crashes the command, or takes ten seconds. If one is refused or can't be read, nothing
     is printed or written.
 11. Nothing that's written or printed replaces a file that the run reads or writes, under any name.
-12. The bridges on the puzzle's map are exactly those that its key numbers 1 to N, for `--starters N`,
-    and there's always a bridge left to draw. If there are too many, nothing is printed or written.
+12. With `--starters N`, the bridges on the puzzle's map are exactly those that its key numbers 1
+    to N, and there's a bridge left to draw. If there are too many, nothing is printed or written.
 13. `--starters` never changes which puzzle a seed makes, its key, its saved file, or last issue's
     answer. With 0, the page is as it is without the option.
 
@@ -62,7 +62,8 @@
 - Closing a route because it would cross a starter counts as the argument from crossings.
 - If the search for a decoy reaches its limit, the starters that it couldn't judge are too many, and
   the message says why.
-- A note that comes before a starter isn't on the puzzle's page, and a later bridge may still need it.
+- A later bridge may still need a note that comes before a starter, so the key's notes are read from
+  the top.
 - The number of starters may be written like a seed, as `03` or `+3`. However large it is, it's too
   many, and not a wrong option.
 - A seed's puzzle may change when the program does, so `--save` a puzzle that's going to print.
