@@ -85,9 +85,9 @@ all. If they run out, the message says so, and gives the most that it's sure of.
 **Proved,** for every puzzle that's handed to the drawing code, whether it was made or read from a
 file (src/graded.stet):
 - It has no solution but its answer.
-- Its steps can be followed in order from a blank page, and they draw exactly that answer. Each
-  bridge is forced by the steps before it, using only the arguments of the puzzle's grade. For each
-  note, the supposed count would cut off the very group that the note has, and that group is one
+- The steps behind its key can be followed in order from a blank page, and they draw exactly that
+  answer. Each bridge is forced by the steps before it, using only the arguments of its grade.
+- The choice that a note rules out really would cut off the note's group, and that group is one
   piece, whose islands could still reach each other.
 - It's called hard only if no steps of capacity and crossings solve it, in any order, and medium or
   hard only if no steps of capacity alone do. So the solver never gives up early on those arguments.
@@ -96,35 +96,41 @@ file (src/graded.stet):
 src/reasoning.stet says what a step is, and shares no code with the solver except the puzzle's
 geometry. Such a step is proved never to be a guess: it's right for every solution.
 
-**Proved,** for every puzzle that the command makes (src/maker.stet):
+**Proved,** for every puzzle that the command makes, before any starters are drawn (src/maker.stet):
 - When the solver stalls without a medium or hard puzzle's own argument, at least a third of the
   routes are undecided.
 - A hard puzzle's steps have notes on at least two routes, or six on a map of 26 by 26.
-- If its islands are judged again, they're accepted, with the same grade, answer and steps. That its
-  file gives those islands back is only tested.
 
 **Proved,** for every puzzle that's refused (src/refusal.stet):
 - With `no solution`, it has none.
 - With `several solutions`, it has two whose bridges differ between the two islands that are given.
-- With `no grade`, it has exactly one, and is beyond medium. If the reason is that the solver stalls
-  or that there's no decoy, that's so. That a key would need more than ten notes is only tested.
+- With `no grade`, it has exactly one, and capacity and crossings can't solve it. If the message
+  says that it doesn't depend on keeping the map connected, it has no decoy.
+
+Two reasons for `no grade` say more than is proved. "The key's arguments can't work it out" only
+means that this solver stalled. "Its key would need more than ten notes" only describes the key that
+this solver found, and **can be untrue,** since there may be a shorter one (see REVIEWS.md).
 
 **Proved,** for the starters that are handed to the drawing code (src/starters.stet):
-- They're just the bridges that the puzzle's steps have drawn when N of those steps have built
-  something, and they're part of the answer. That the key's page numbers those same steps is only
-  tested.
-- They aren't the whole answer. Starting from them, no steps of capacity solve a medium puzzle, and
-  no steps of capacity and crossings solve a hard one, which also has a decoy that includes them.
-- After `too many starters`, the most that's named would meet those rules, and one more wouldn't,
-  unless the search reached its limit. That no still larger number would is only tested.
+- They're the bridges of the first N steps that build something. That the key's page numbers those
+  same steps 1 to N is only tested.
+- They're part of the answer, and never all of it.
+- With them drawn, a medium puzzle still needs crossings, if only to avoid crossing a starter. A
+  hard one still needs cut-off groups, and has a decoy. Either may have very few bridges left.
+- The "at most" number in `too many starters` meets those rules. One more doesn't, unless the
+  message says that the search reached its limit. That no larger number does is only tested.
 
 **Checked on every run,** by a check that's proved to match the rules (src/solution.stet): the
 solution's bridges are single or double, run straight, never cross or pass over an island, give each
 island exactly its number, and connect every island. A hard puzzle is only let through once
 that check has found a decoy for it, so no reasoning can settle it without keeping the islands
-connected. Each run also checks that the grade is the one that was asked for, that no output will
-replace another file of the run, and that last issue's rows aren't the page's own. It's proved that
-no page is drawn with an answer unless the rows differ.
+connected.
+
+Each run also checks that:
+- A made puzzle has the grade that was asked for, and passes the same judging as one from a file. So
+  judging it again gives the same grade, answer and steps.
+- No output will replace another file of the run.
+- Last issue's rows aren't the page's own. It's proved that no page with an answer skips this check.
 
 **Where the proofs stop.** They're about the puzzle, its answer and its steps, and not the SVG or
 text that's drawn from them. They don't say that a search ends or succeeds, how seldom a file is
@@ -142,7 +148,8 @@ error might solve one without using crossings.
   so a wider substitute font, or a title of unusually wide characters, could still run over.
 - The search finds a puzzle, which fills its map and has no islands side by side. On sizes between
   the smallest and the largest, the number of routes with notes rises with the map.
-- Reading and writing puzzle files, the line that a mistake is on, and what `--check` prints.
+- A saved file gives the same puzzle back, a mistake is reported on the right line, and `--check`
+  prints the grade and the answer that were found.
 - Last issue's answer is drawn as it was found, below the map, with its cells at least 3 mm apart.
 - `--starters` changes no puzzle, key, saved file or last issue's answer, and 0 changes nothing.
 - No file causes a panic or takes ten seconds. The slowest that we could breed takes under four.
