@@ -49,3 +49,47 @@ These follow README.md or NOTES.md, but could hurt.
   own puzzle, and prints its answer. The owner has already accepted this.
 - **A slow pipe is refused.** `--seed 235 --grade easy --width 26 --height 26 --out p.svg --save
   /dev/stdout` takes 9 s, so piping it into `--check /dev/stdin` ends with `didn't end within 3s`.
+
+## 2027-01-07, second review: no new bug
+The code hasn't changed, so the bug above is still open. **Tried,** where that review didn't look:
+- The maker at all 400 sizes and every grade (9,700 puzzles), and 25,000 more at five sizes. None
+  failed or panicked, and no two seeds at one of those five sizes and one grade gave the same puzzle.
+- The starters' limit on those 9,700. It was always found in under 0.1 s, and never left undecided.
+- 1,500 runs against the build from before `--starters`. Pages, keys and saved files were the same
+  byte for byte, both without the option and with 0.
+- Breeding slow files, with 5,300 mutations from three starts. The slowest takes 2 to 3 s.
+- 698 pages measured in Chromium, with `--last`, starters and titles in four scripts. Nothing left
+  the page, and the only boxes that met were the label Q's and a number's below it. Every Unicode
+  character but NUL in a title gave well-formed XML.
+- 73,000 small typed puzzles. A separate model of the key's arguments stalled on all 481 that the
+  program said it couldn't work out.
+- Some 40 odd ways to name a file, such as `..` through links and missing folders, trailing slashes,
+  names that aren't UTF-8, appending, named pipes and closed streams. No input was overwritten.
+
+### For the owner to decide
+- **A fair hard puzzle is refused if a bridge would strand a group by crossing its way out.** This
+  one gets `no grade: it has one solution, but the key's arguments can't work it out`:
+
+      No. 1
+      3.4...3
+      .......
+      2.2.3..
+      ......2
+      3...2..
+      ...1..2
+      2.2..1.
+
+  It has a decoy, and one note would solve it: a bridge from C3 to C7 would cross the route from A5
+  to E5, and so cut off C3, C7, E3, E5 and F7. That fits README.md's "a choice is wrong if it would
+  strand some islands", but a note never counts what its supposed bridge crosses, and neither
+  README.md nor NOTES.md says so plainly. Such notes would solve 27 of those 481. I don't count it as
+  a bug, since files are to be judged "by today's rules". It only affects typed puzzles.
+- **A few medium puzzles can't take even a few starters.** `--seed 768 --starters 3` is refused with
+  `at most 2`. Of seeds 1 to 1,000 on the usual map, 6 refuse five starters and 30 refuse ten. If the
+  seed is the issue's number, the editor has to change the grade, the size or the number of starters.
+  This bears on NOTES.md's open question.
+- **A page can offer the "answer" to its own number.** After `--seed 42 --save 42.txt`, the run
+  `--seed 42 --grade hard --last 42.txt` prints `No. 42` above `Answer to No. 42`, with no warning.
+  That's another puzzle's answer, but a reader would take it for this one's.
+- **An easy puzzle on the largest map can take 20 s,** where README.md says a few seconds:
+  `--grade easy --seed 194 --width 26 --height 26`. The median of 300 seeds was 1.7 s.
