@@ -1,10 +1,7 @@
 # Notes
 
 ## Open questions
-- **May starters make a puzzle easier than its grade?** The ticket only names starters that leave no
-  bridge to draw. But fewer can give away every argument that makes a puzzle hard or medium, and the
-  page would still say so, against rules 5 and 8. Those are refused too, so some puzzles take few
-  starters or none. If the grade is only meant for the bare islands, they could be printed.
+None.
 
 ## Rules that must always hold
 1. Bridges run straight across or down, one or two to a pair of islands, and never cross each other
