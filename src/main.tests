@@ -200,6 +200,131 @@ test "--check accepts a typed puzzle that the maker would find dull" with scenar
   })
 }
 
+test "a hard puzzle is accepted, though the first key that's tried has over ten notes"
+    with scenarios {
+  with_tool(() => {
+    text = """
+      No. 1
+      1.1.2.2.2
+      .........
+      3...2.2..
+      .........
+      2...3.2.2
+      .........
+      ....2.1.1
+
+      """
+    write_file("a.txt", text)
+    expect printed("--check a.txt") == """
+      No. 1: hard, 9 by 7, 15 islands
+      1.1-2.2-2
+      |...|.|.|
+      3---2.2.|
+      |.....|.|
+      2---3-2.2
+      ....|...|
+      ....2-1.1
+
+      """
+  })
+}
+
+test "a made puzzle is still hard with its rows reversed" with scenarios {
+  with_tool(() => {
+    text = """
+      No. 18
+      2.......2.3...3....3.3...3
+      ..2.4.5..........4..2.....
+      ...3.2.1..2...3.4.2..4.3..
+      ..........................
+      .3.4..3..2.2....5.3.2..3..
+      3.......................1.
+      .....4.3....4...5......1..
+      ..1...3..6.2............2.
+      .3.3......2.....4...1.....
+      3.2...1.....4.2...2..6..3.
+      .2.3.5.2.4......3..3.....4
+      2.3...2.....3.2..1........
+      ........2....2............
+      ..4....2..4.4.2..2.2......
+      2..3.4..3...........1....4
+      ..4.4.5...2...3..2........
+      .2......2...............1.
+      ....2..1.3...4...2.2......
+      3.........2.....3.....4...
+      ..3.3.4.2...2.3..2.1......
+      .2.....1.....3.2......4.2.
+      2.2...2...1...1..3..4..3.4
+      .3..3..3.4..4...2..2..3.2.
+      .....1..2..2.2.......3...3
+      ..........................
+      .3..2..2.2.3..4.........2.
+
+      """
+    write_file("18.txt", text)
+    expect printed("--check 18.txt") == """
+      No. 18: hard, 26 by 26, 148 islands
+      2-------2-3===3----3=3---3
+      |.2=4=5==========4==2....H
+      |..3=2|1--2---3=4-2--4-3.H
+      |..|..|.........|....H.H.H
+      |3-4--3--2-2----5-3=2H.3.H
+      3H.|............H....H.|1H
+      HH.|.4=3----4---5....H.1|H
+      HH1|.H3==6=2H...H....H..2H
+      H3|3.H|..H2.H...4---1H..|H
+      3|2H.H1..HH.4-2.|.2==6==3H
+      |2|3.5-2.4H.|.|.3--3-----4
+      2|3|.H2|.HH.3.2.|1.|.....|
+      ||H|.HH|2HH.H2|.||.|.....|
+      ||4|.HH2HH4-4H2.|2.2.....|
+      2|H3=4H|3H|.|H|.||.|1----4
+      ||4-4=5||H2.|H3.|2.|.....H
+      |2|.|.||2H|.|HH.||.|....1H
+      |||.2.|1|3|.|4H.|2-2....|H
+      3||.|.|.||2.|HH.3=====4.|H
+      H|3.3.4-2||.2H3--2-1..H.|H
+      H2H.H.H1.||.|3-2------4-2H
+      2|2.H.2|.|1.|.1--3==4==3-4
+      .3..3--3-4==4---2--2--3=2|
+      .H...1--2--2-2-------3===3
+      .H........................
+      .3--2--2-2-3==4=========2.
+
+      """
+  })
+}
+
+test "a puzzle with no short key is refused, and the reason only says that none was found"
+    with scenarios {
+  with_tool(() => {
+    text = """
+      No. 11
+      1.1......................
+      ....1.1..................
+      ........1.1..............
+      ............1.1..........
+      ................1.1......
+      ....................1.1..
+      .........................
+      2.3.3.3.3.3.3.3.3.3.3.3.2
+      .........................
+      .2.3.3.3.3.3.3.3.3.3....2
+      .........................
+      .1.1.....................
+      .....1.1.................
+      .........1.1.............
+      .............1.1.........
+      .................1.1.....
+
+      """
+    write_file("11.txt", text)
+    reason = "no grade: it has one solution, but no key of ten notes or fewer was found"
+    expect run_command("--check 11.txt")
+      == CommandResult { exit_code: 1, stderr: "bridges: 11.txt: {reason}\n" }
+  })
+}
+
 test "--check takes no other option, even one that's given its default" with scenarios {
   other = each(
     "-g medium",
