@@ -1,4 +1,4 @@
-import ./diagrams { cell, paper_for, puzzle_of, rough_puzzle }
+import ./diagrams { cell, eight_forms, lattice_puzzle, paper_for, puzzle_of, rough_puzzle }
 import ./solver { argued_lanes }
 
 fn grade_of(diagram: Str) -> Grade { Graded.of(puzzle_of(diagram)).grade }
@@ -105,4 +105,18 @@ test "a key may have one note or ten, but not eleven" {
     ...2.2....
     """
   expect grade_of(eleven) fails :no_grade(:too_many_notes)
+}
+
+// The puzzle's grade, or none if it's refused.
+fn verdict(puzzle: Puzzle) -> Grade? {
+  Graded.of(puzzle).grade catch refusal {
+    expect refusal != :undecided
+    none
+  }
+}
+
+test "turning or mirroring a puzzle changes neither whether it's accepted nor its grade" {
+  seed = each(0..1000)
+  forms = eight_forms(if each(true, false) { lattice_puzzle(seed) } else { rough_puzzle(seed) })
+  expect forms.map(form => verdict(form)) == List.filled(8, verdict(forms[0]))
 }
