@@ -16,7 +16,9 @@ None.
 7. A saved puzzle comes back exactly: with the same title and `--last`, `--from` gives the same page
    and key, byte for byte. A puzzle that the command made is never refused.
 8. A puzzle from a file is only printed if it has one solution and its true grade, and a refusal's
-   reason is true. Starters never make a page's grade untrue, whether its puzzle was read or made.
+   reason is true. Short of `undecided`, turning or mirroring a puzzle never changes whether it's
+   accepted, or its grade. Starters never make a page's grade untrue, whether its puzzle was read or
+   made.
 9. The answer that's printed is last issue's one solution, and never that of the page's own puzzle.
 10. No file crashes the command, or takes ten seconds. If one is refused or can't be read, nothing
     is printed or written.

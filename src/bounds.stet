@@ -88,6 +88,9 @@ pub fn Bounds.new(puzzle: Puzzle) -> Bounds {
 
 pub fn Bounds.is_open(self, lane: Size) -> Bool { @fewest[lane] != @most[lane] }
 
+// How many bridges are neither drawn nor ruled out.
+pub fn Bounds.gap(self) -> Int { @most.sum() - @fewest.sum() }
+
 pub fn Bounds.open_lanes(self) -> List<Size> {
   claim result.is_empty() == (@fewest == @most)
   claim result == range_list(0, @fewest.size).filter(lane => @fewest[lane] != @most[lane])

@@ -5,11 +5,9 @@ import ./puzzle { Puzzle }
 import ./reasoning { is_beyond, leads_to }
 import ./refusal { Refusal }
 import ./search { max_passes, search }
+import ./short_key { find_short_key, outcome_of }
 import ./solution { follows_rules, is_decoy, is_solution, needs_connecting }
 import ./solver { Grade, Step, solve, without_detours }
-
-// The key has room to explain this many cut-off arguments.
-pub const max_notes = 10
 
 pub type Graded {
   pub readonly puzzle: Puzzle,
@@ -44,8 +42,12 @@ fn lowest_possible_grade(puzzle: Puzzle) -> Grade {
 pub fn Graded.of(puzzle: Puzzle, passes: Int = max_passes) -> Graded {
   claim if fails refusal { refusal.is_true_of(puzzle) }
   claim if succeeds { result.puzzle == puzzle }
+
+  // Another key is only looked for if the solver's own won't do.
   claim if succeeds and result.grade == :hard {
-    result.steps == without_detours(puzzle, solve(puzzle, :hard)).steps
+    if outcome_of(without_detours(puzzle, solve(puzzle, :hard))) is :found(steps) {
+      result.steps == steps
+    }
   }
 
   grade = lowest_possible_grade(puzzle)
@@ -58,17 +60,17 @@ pub fn Graded.of(puzzle: Puzzle, passes: Int = max_passes) -> Graded {
     return Graded { puzzle, grade, answer, steps: attempt.steps }
   }
 
-  key = without_detours(puzzle, attempt)
-  notes = if key.is_done { key.steps.count(step => step is :rule_out(_)) } else { key.vital_lanes }
-  if notes > max_notes { fail Refusal.no_grade(:too_many_notes) }
+  key = find_short_key(puzzle, attempt)
+  if key is :not_found { fail Refusal.no_grade(:no_short_key) }
 
   var passes_left = passes
   decoys = search(puzzle, :decoys, Bounds(puzzle), edit passes_left)
   if decoys.found.is_empty() and decoys.is_all { fail Refusal.no_grade(:no_decoy) }
-  if decoys.found.is_empty() or not key.is_done { fail Refusal.undecided }
+  if decoys.found.is_empty() { fail Refusal.undecided }
+  :found(steps) = key else fail Refusal.undecided
   prove is_decoy(puzzle, decoys.found[0])
 
-  Graded { puzzle, grade, answer, steps: key.steps }
+  Graded { puzzle, grade, answer, steps }
 }
 
 // Why a puzzle is refused, when all of the solver's arguments only got as far as `bounds`.

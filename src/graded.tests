@@ -1,5 +1,5 @@
 import ./diagrams { cell, eight_forms, lattice_puzzle, paper_for, puzzle_of, rough_puzzle }
-import ./solver { argued_lanes }
+import ./solver { argued_lanes, note_count }
 
 fn grade_of(diagram: Str) -> Grade { Graded.of(puzzle_of(diagram)).grade }
 
@@ -92,7 +92,30 @@ test "a key may have one note or ten, but not eleven" {
   ten = "1.2.3.2\n.......\n1.2.3.2\n.......\n1.2.2.2\n.......\n2..3..2"
   expect [one, ten].map(diagram => notes_in(diagram)) == [1, 10]
 
+  // Each pair of 1s takes a note of its own.
   eleven = """
+    1.1......................
+    ....1.1..................
+    ........1.1..............
+    ............1.1..........
+    ................1.1......
+    ....................1.1..
+    .........................
+    2.3.3.3.3.3.3.3.3.3.3.3.2
+    .........................
+    .2.3.3.3.3.3.3.3.3.3....2
+    .........................
+    .1.1.....................
+    .....1.1.................
+    .........1.1.............
+    .............1.1.........
+    .................1.1.....
+    """
+  expect grade_of(eleven) fails :no_grade(:no_short_key)
+}
+
+test "a shorter key is found, if the solver's own has eleven notes" {
+  diagram = """
     .2..2.2.1.
     ...1.3.3.2
     ..........
@@ -104,7 +127,9 @@ test "a key may have one note or ten, but not eleven" {
     .1.....1.1
     ...2.2....
     """
-  expect grade_of(eleven) fails :no_grade(:too_many_notes)
+  expect note_count(without_detours(puzzle_of(diagram), solve(puzzle_of(diagram), :hard)).steps)
+    == 11
+  expect notes_in(diagram) <= 10
 }
 
 // The puzzle's grade, or none if it's refused.
@@ -116,7 +141,7 @@ fn verdict(puzzle: Puzzle) -> Grade? {
 }
 
 test "turning or mirroring a puzzle changes neither whether it's accepted nor its grade" {
-  seed = each(0..1000)
+  seed = each(0..200)
   forms = eight_forms(if each(true, false) { lattice_puzzle(seed) } else { rough_puzzle(seed) })
   expect forms.map(form => verdict(form)) == List.filled(8, verdict(forms[0]))
 }

@@ -2,11 +2,12 @@
 // solver is content. This only proposes puzzles: `Graded.of` decides whether one is right.
 import random { Rng }
 import ./geometry { Point, Sea }
-import ./graded { Graded, max_notes }
+import ./graded { Graded }
 import ./network { Network, usual_island_count }
 import ./puzzle { Puzzle }
 import ./search { has_decoy }
-import ./solver { Attempt, Grade, Step, argued_lanes, solve, without_detours }
+import ./short_key { max_notes }
+import ./solver { Attempt, Grade, Step, argued_lanes, note_count, solve, without_detours }
 
 // A network is replaced if this many tries for each island don't make it any better. Most puzzles
 // come from the first or second network.
@@ -47,6 +48,7 @@ spec fn deserves(sea: Sea, puzzle: Puzzle, grade: Grade) -> Bool {
     :easy => true
     :medium => leaves_a_third(puzzle, :easy)
     :hard => leaves_a_third(puzzle, :medium)
+      and without_detours(puzzle, solve(puzzle, :hard)).is_done
       and has_right_notes(sea, without_detours(puzzle, solve(puzzle, :hard)).steps)
   }
 }
@@ -66,7 +68,7 @@ fn cut_offs_amiss(sea: Sea, puzzle: Puzzle, finished: Attempt) -> Int {
   reworked = without_detours(puzzle, finished)
   steps = reworked.steps
   too_few = 2 + usual_island_count(sea) / 30 - argued_lanes(steps).size
-  too_many = steps.count(step => step is :rule_out(_)) - max_notes
+  too_many = note_count(steps) - max_notes
 
   max(too_few, 0) + max(too_many, 0) + if reworked.is_done { 0 } else { 1 }
 }

@@ -16,7 +16,7 @@ pub type Refusal =
 pub table Misfit | reason: Str {
   solver_stalls  | "the key's arguments can't work it out"
   no_decoy       | "it's beyond medium, and doesn't depend on keeping the map connected"
-  too_many_notes | "its key would need more than ten notes"
+  no_short_key   | "no key of ten notes or fewer was found"
 }
 
 pub spec fn Refusal.is_true_of(self, puzzle: Puzzle) -> Bool {

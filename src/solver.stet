@@ -21,11 +21,11 @@ pub data Attempt { bounds: Bounds, steps: List<Step> }
 
 pub fn Attempt.is_finished(self) -> Bool { @bounds.fewest == @bounds.most }
 
-type Solver {
+pub type Solver {
   grade: Grade,
   given: List<Int>,  // The bridges that are printed in each lane, or empty if there are none.
-  bounds: Bounds,
-  steps: List<Step> = [],
+  pub readonly bounds: Bounds,
+  pub readonly steps: List<Step> = [],
   // The islands to look at again. It's a stack, so that each step tends to be near the last one.
   pending: List<Size>,
 }
@@ -182,21 +182,50 @@ fn Solver.rule_out(edit self, puzzle: Puzzle, cut_off: CutOff) {
   }
 }
 
+fn Solver.new(puzzle: Puzzle, grade: Grade, given: [Int]) -> Solver {
+  Solver { grade, given, bounds: Bounds(puzzle), pending: indexes(puzzle.sites.size).reversed() }
+}
+
+// The puzzle has a solution, and the solver has built all that it can without another note.
+pub spec fn Solver.awaits_note(self, puzzle: Puzzle) -> Bool {
+  not is_unsolvable(puzzle)
+    and @grade == :hard
+    and @given.is_empty()
+    and @bounds.is_sound(puzzle)
+    and @can_be_followed(puzzle)
+    and every island, lanes in puzzle.lanes_at { @bounds.is_settled(puzzle, island, lanes) }
+}
+
+// This and `follow` let a caller choose the notes.
+pub fn Solver.before_notes(puzzle: Puzzle) -> Solver {
+  proved require not is_unsolvable(puzzle)
+  claim result.awaits_note(puzzle)
+
+  var solver = Solver(puzzle, :hard, given: [])
+  _ = solver.build_needed(puzzle)
+
+  solver
+}
+
+// Makes the note, and builds all that it leads to.
+pub fn Solver.follow(edit self, puzzle: Puzzle, note: CutOff) {
+  proved require @awaits_note(puzzle)
+  proved require note.holds(puzzle, @bounds) and note.can_be_seen(puzzle, @bounds)
+  claim @awaits_note(puzzle)
+
+  @rule_out(puzzle, note)
+  _ = @build_needed(puzzle)
+}
+
 // Only argues about cut-off groups when nothing else helps, and only in `cut_off_lanes`.
-fn run(puzzle: Puzzle, grade: Grade, cut_off_lanes: [Size], given: [Int] = []) -> Attempt {
+pub fn run(puzzle: Puzzle, grade: Grade, cut_off_lanes: [Size], given: [Int] = []) -> Attempt {
   proved require grade.uses_cut_offs or cut_off_lanes.is_empty()
   proved require is_safe_to_give(puzzle, given)
   claim result.bounds.is_sound(puzzle)
   claim leads_to(puzzle, grade, result.steps, result.bounds.fewest, given)
   claim if grade != :hard and not result.is_finished() { is_beyond(puzzle, grade, given) }
 
-  var solver = Solver {
-    grade,
-    given,
-    bounds: Bounds(puzzle),
-    pending: indexes(puzzle.sites.size).reversed(),
-  }
-
+  var solver = Solver(puzzle, grade, given)
   solver.build_given(puzzle)
   loop {
     // No step rules out a solution, so if the bounds close in on one, there's no other.
@@ -217,7 +246,7 @@ fn run(puzzle: Puzzle, grade: Grade, cut_off_lanes: [Size], given: [Int] = []) -
   Attempt { bounds: take solver.bounds, steps: take solver.steps }
 }
 
-fn indexes(count: Size) -> List<Size> { List.filled_by(count, index => Size(index)) }
+pub fn indexes(count: Size) -> List<Size> { List.filled_by(count, index => Size(index)) }
 
 // Goes as far as the grade's arguments can, or until an island can't have its number. It starts
 // with the `given` bridges in each lane, which have to be part of every solution.
@@ -229,6 +258,8 @@ pub fn solve(puzzle: Puzzle, grade: Grade, given: [Int] = []) -> Attempt {
 
   run(puzzle, grade, indexes(if grade.uses_cut_offs { puzzle.lanes.size } else { 0 }), given)
 }
+
+pub fn note_count(steps: [Step]) -> Int { steps.count(step => step is :rule_out(_)) }
 
 // The lanes that the steps make a cut-off argument about.
 pub fn argued_lanes(steps: [Step]) -> List<Size> {
@@ -251,7 +282,7 @@ pub const max_trials = 1_000_000
 
 // `is_done` is false if the trials ran out, so that some detours may be left. `vital_lanes` counts
 // those that the solver stalled without. It would stall with fewer lanes too, so their notes stay.
-pub data Reworked { steps: List<Step>, is_done: Bool, vital_lanes: Int }
+pub data Reworked { steps: List<Step>, is_done: Bool, vital_lanes: Int, trials_left: Int }
 
 // When the solver stalls it makes any cut-off argument that it can, and some lead nowhere. This
 // reworks the steps of a finished attempt, so that every lane that's argued about matters.
@@ -266,12 +297,14 @@ pub fn without_detours(puzzle: Puzzle, finished: Attempt, trials: Int = max_tria
   for lane in argued_lanes(finished.steps).reversed() {
     lanes = argued_lanes(steps)
     if not lanes.has(lane) { continue }
-    if trials_left <= 0 { return Reworked { steps, is_done: false, vital_lanes } }
+    if trials_left <= 0 {
+      return Reworked { steps, is_done: false, vital_lanes, trials_left }
+    }
 
     shorter = run(puzzle, :hard, cut_off_lanes: lanes.filter(other => other != lane))
-    trials_left -= lanes.size * shorter.steps.count(step => step is :rule_out(_))
+    trials_left -= lanes.size * note_count(shorter.steps)
     if shorter.is_finished() { steps = take shorter.steps } else { vital_lanes += 1 }
   }
 
-  Reworked { steps, is_done: true, vital_lanes }
+  Reworked { steps, is_done: true, vital_lanes, trials_left }
 }

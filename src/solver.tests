@@ -73,5 +73,7 @@ test "a lane that's counted as vital keeps its note, however early the trials ru
   part = without_detours(puzzle, finished, trials)
   expect part.vital_lanes <= whole.vital_lanes
     and whole.vital_lanes == argued_lanes(whole.steps).size
-  if part.is_done { expect part == whole }
+  if part.is_done {
+    expect part.steps == whole.steps and part.vital_lanes == whole.vital_lanes
+  }
 }

@@ -1,0 +1,126 @@
+// Looks for a key to a hard puzzle that has few enough notes to print. How many the solver makes
+// depends on the order in which it reads the lanes. So this tries the same things whichever way
+// round the puzzle is, and finds a key for all eight of its forms or for none.
+import ./cut_off { simplest_cut_off }
+import ./geometry { Point, Span }
+import ./puzzle { Puzzle }
+import ./reasoning { leads_to }
+import ./solution { is_solution, is_unsolvable }
+import ./solver {
+  Attempt, Reworked, Solver, Step, argued_lanes, indexes, max_trials, note_count, run,
+  without_detours,
+}
+
+// The key has room to explain this many cut-off arguments.
+pub const max_notes = 10
+
+// It's `undecided` if the trials ran out on a key that might have been short enough.
+pub type Outcome = found(List<Step>) | not_found | undecided
+
+spec fn solves(puzzle: Puzzle, steps: [Step]) -> Bool {
+  every answer: List<Int> {
+    if is_solution(puzzle, answer) { leads_to(puzzle, :hard, steps, answer, given: []) }
+  }
+}
+
+spec fn Outcome.is_right_for(self, puzzle: Puzzle) -> Bool {
+  if self is :found(steps) {
+    solves(puzzle, steps) and steps.count(step => step is :rule_out(_)) <= 10
+  }
+}
+
+pub fn outcome_of(key: Reworked) -> Outcome {
+  notes = if key.is_done { note_count(key.steps) } else { key.vital_lanes }
+  if notes > max_notes { return :not_found }
+  if key.is_done { :found(key.steps) } else { :undecided }
+}
+
+// The eight ways to turn or mirror a map are numbered from 0, which leaves it as it is.
+const form_count = 8
+
+fn turned(site: Point, form: Int) -> Point {
+  x = if form % 2 == 0 { site.x } else { -site.x }
+  y = if form / 2 % 2 == 0 { site.y } else { -site.y }
+  if form / 4 == 0 { Point { x, y } } else { Point { x: y, y: x } }
+}
+
+// The lanes in the order that they'd have if the puzzle had been typed in this form.
+fn reading_order(puzzle: Puzzle, form: Int) -> List<Size> {
+  sites = puzzle.sites.map(site => turned(site, form))
+  indexes(puzzle.lanes.size).sorted_by(lane => {
+    span = Span.between(sites[puzzle.lanes[lane].from], sites[puzzle.lanes[lane].to])
+    (span.from.y, span.from.x, span.to.y, span.to.x)
+  })
+}
+
+// Whether the puzzle can be finished with notes on just these lanes. That doesn't depend on which
+// are made first, so this takes them as they come, and is far quicker than the solver.
+fn can_finish(puzzle: Puzzle, lanes: [Size], edit trials: Int) -> Bool {
+  proved require not is_unsolvable(puzzle)
+
+  var solver = Solver.before_notes(puzzle), has_noted = true
+  while has_noted {
+    invariant solver.awaits_note(puzzle)
+
+    has_noted = false
+    trials -= lanes.size
+    for lane in lanes {
+      invariant solver.awaits_note(puzzle)
+
+      note = simplest_cut_off(puzzle, solver.bounds, [lane]) else continue
+      solver.follow(puzzle, note)
+      has_noted = true
+    }
+  }
+
+  solver.bounds.gap() == 0
+}
+
+// Whether more than ten of these lanes can't be left out, so that taking out detours won't help.
+fn has_too_many_vital(puzzle: Puzzle, lanes: [Size], edit trials: Int) -> Bool {
+  proved require not is_unsolvable(puzzle)
+
+  var vital = 0
+  for lane in lanes.reversed() {
+    if trials <= 0 or vital > max_notes { break }
+    if not can_finish(puzzle, lanes.filter(other => other != lane), edit trials) { vital += 1 }
+  }
+
+  vital > max_notes
+}
+
+// The key that the solver would give first, if the puzzle had been typed in this form.
+fn key_as_turned(puzzle: Puzzle, form: Int, edit trials: Int) -> Outcome {
+  proved require not is_unsolvable(puzzle)
+  claim result.is_right_for(puzzle)
+
+  if trials <= 0 { return :undecided }
+  attempt = run(puzzle, :hard, cut_off_lanes: reading_order(puzzle, form))
+  trials -= puzzle.lanes.size * note_count(attempt.steps)
+  if not attempt.is_finished() { return :not_found }
+  if has_too_many_vital(puzzle, argued_lanes(attempt.steps), edit trials) { return :not_found }
+
+  key = without_detours(puzzle, attempt, trials)
+  trials = key.trials_left
+  outcome_of(key)
+}
+
+// `attempt` is the solver's own, whose key is used if it's short enough. If it isn't, the other
+// seven forms share as many trials as it had.
+pub fn find_short_key(puzzle: Puzzle, attempt: Attempt) -> Outcome {
+  proved require not is_unsolvable(puzzle) and solves(puzzle, attempt.steps)
+  claim result.is_right_for(puzzle)
+  claim if outcome_of(without_detours(puzzle, attempt)) is :found(steps) { result == :found(steps) }
+
+  var outcome = outcome_of(without_detours(puzzle, attempt)), trials = max_trials
+  if outcome is :found(_) { return outcome }
+  for form in 1..form_count {
+    match key_as_turned(puzzle, form, edit trials) {
+      :found(steps) => return :found(steps)
+      :undecided => outcome = :undecided
+      :not_found => {}
+    }
+  }
+
+  outcome
+}
