@@ -81,7 +81,7 @@ fn islands_in(group: [Bool]) -> List<Size> {
   islands
 }
 
-fn test_count(puzzle: Puzzle, bounds: Bounds, lane: Size, supposed: Int) -> CutOff? {
+pub fn test_count(puzzle: Puzzle, bounds: Bounds, lane: Size, supposed: Int) -> CutOff? {
   require lane < puzzle.lanes.size
   claim if result is some(found) {
     found.lane == lane and found.supposed == supposed and found.holds(puzzle, bounds)

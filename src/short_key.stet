@@ -1,7 +1,7 @@
 // Looks for a key to a hard puzzle that has few enough notes to print. How many the solver makes
 // depends on the order in which it reads the lanes. So this tries the same things whichever way
 // round the puzzle is, and finds a key for all eight of its forms or for none.
-import ./cut_off { simplest_cut_off }
+import ./cut_off { simplest_cut_off, test_count }
 import ./geometry { Point, Span }
 import ./puzzle { Puzzle }
 import ./reasoning { leads_to }
@@ -23,10 +23,8 @@ spec fn solves(puzzle: Puzzle, steps: [Step]) -> Bool {
   }
 }
 
-spec fn Outcome.is_right_for(self, puzzle: Puzzle) -> Bool {
-  if self is :found(steps) {
-    solves(puzzle, steps) and steps.count(step => step is :rule_out(_)) <= 10
-  }
+spec fn is_short_key(puzzle: Puzzle, steps: [Step]) -> Bool {
+  solves(puzzle, steps) and steps.count(step => step is :rule_out(_)) <= 10
 }
 
 pub fn outcome_of(key: Reworked) -> Outcome {
@@ -73,7 +71,7 @@ fn can_finish(puzzle: Puzzle, lanes: [Size], edit trials: Int) -> Bool {
     }
   }
 
-  solver.bounds.gap() == 0
+  solver.is_finished()
 }
 
 // Whether more than ten of these lanes can't be left out, so that taking out detours won't help.
@@ -92,7 +90,7 @@ fn has_too_many_vital(puzzle: Puzzle, lanes: [Size], edit trials: Int) -> Bool {
 // The key that the solver would give first, if the puzzle had been typed in this form.
 fn key_as_turned(puzzle: Puzzle, form: Int, edit trials: Int) -> Outcome {
   proved require not is_unsolvable(puzzle)
-  claim result.is_right_for(puzzle)
+  claim if result is :found(steps) { is_short_key(puzzle, steps) }
 
   if trials <= 0 { return :undecided }
   attempt = run(puzzle, :hard, cut_off_lanes: reading_order(puzzle, form))
@@ -105,11 +103,77 @@ fn key_as_turned(puzzle: Puzzle, form: Int, edit trials: Int) -> Outcome {
   outcome_of(key)
 }
 
+// The islands in reading order in this form, each with its place relative to the first.
+fn outline(puzzle: Puzzle, form: Int) -> List<(Int, Int, Int)> {
+  sites = puzzle.sites.map(site => turned(site, form))
+  first = sites.min_by(site => (site.y, site.x)) else return []
+  indexes(sites.size)
+    .map(island => (sites[island].y - first.y, sites[island].x - first.x, puzzle.counts[island]))
+    .sorted()
+}
+
+// An order of the lanes that's the same whichever way round the puzzle was typed.
+fn standard_order(puzzle: Puzzle) -> List<Size> {
+  form = indexes(form_count).find_min_by(form => outline(puzzle, form))
+  reading_order(puzzle, form else panic("there are eight forms"))
+}
+
+// How many unfinished keys are kept after each note.
+const max_leaders = 10
+
+// Keeps the solvers that have least left to decide, and only the first to get to each position.
+fn rank(edit leaders: List<Solver>, take solver: Solver) {
+  claim every leader in leaders { (old leaders).has(leader) or leader == old solver }
+
+  if leaders.any(leader => leader.bounds == solver.bounds) { return }
+  gap = solver.bounds.gap()
+  leaders.insert(leaders.count(leader => leader.bounds.gap() <= gap), solver)
+  leaders.truncate(max_leaders)
+}
+
+// Tries each note that can be made next, from each of these positions, and returns the best.
+fn one_note_further(puzzle: Puzzle, solvers: [Solver], lanes: [Size]) -> List<Solver> {
+  proved require every solver in solvers { solver.awaits_note(puzzle) }
+  claim every leader in result { leader.awaits_note(puzzle) }
+
+  var leaders = List<Solver>()
+  for solver in solvers {
+    for lane in lanes {
+      if not solver.bounds.is_open(lane) { continue }
+      for supposed in [solver.bounds.most[lane], solver.bounds.fewest[lane]] {
+        note = test_count(puzzle, solver.bounds, lane, supposed) else continue
+        var next = copy solver
+        next.follow(puzzle, note)
+        rank(edit leaders, next)
+      }
+    }
+  }
+
+  leaders
+}
+
+// The solver takes the notes that are easiest to see. This takes those that decide the most.
+fn boldest_key(puzzle: Puzzle) -> List<Step>? {
+  proved require not is_unsolvable(puzzle)
+  claim if result is some(steps) { is_short_key(puzzle, steps) }
+
+  lanes = standard_order(puzzle)
+  var leaders: List<Solver> = [Solver.before_notes(puzzle)]
+  loop {
+    invariant every leader in leaders { leader.awaits_note(puzzle) }
+
+    best = try leaders.first()
+    if note_count(best.steps) > max_notes { return none }
+    if best.is_finished() { return best.steps }
+    leaders = one_note_further(puzzle, leaders, lanes)
+  }
+}
+
 // `attempt` is the solver's own, whose key is used if it's short enough. If it isn't, the other
-// seven forms share as many trials as it had.
+// seven forms share as many trials as it had. Bolder notes are harder to see, so they come last.
 pub fn find_short_key(puzzle: Puzzle, attempt: Attempt) -> Outcome {
   proved require not is_unsolvable(puzzle) and solves(puzzle, attempt.steps)
-  claim result.is_right_for(puzzle)
+  claim if result is :found(steps) { is_short_key(puzzle, steps) }
   claim if outcome_of(without_detours(puzzle, attempt)) is :found(steps) { result == :found(steps) }
 
   var outcome = outcome_of(without_detours(puzzle, attempt)), trials = max_trials
@@ -122,5 +186,5 @@ pub fn find_short_key(puzzle: Puzzle, attempt: Attempt) -> Outcome {
     }
   }
 
-  outcome
+  if boldest_key(puzzle) is some(steps) { :found(steps) } else { outcome }
 }

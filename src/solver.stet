@@ -196,6 +196,8 @@ pub spec fn Solver.awaits_note(self, puzzle: Puzzle) -> Bool {
     and every island, lanes in puzzle.lanes_at { @bounds.is_settled(puzzle, island, lanes) }
 }
 
+pub fn Solver.is_finished(self) -> Bool { @bounds.fewest == @bounds.most }
+
 // This and `follow` let a caller choose the notes.
 pub fn Solver.before_notes(puzzle: Puzzle) -> Solver {
   proved require not is_unsolvable(puzzle)
