@@ -462,16 +462,39 @@ test "--last refuses the page's own puzzle, whatever its number or line ends" wi
   })
 }
 
-test "--last takes another puzzle that has the same number" with scenarios {
-  with_tool(() => {
-    write_file("ring.txt", ring)
-    expect printed("-s 7 --last ring.txt").contains(">Answer to No. 7<")
-  })
-}
-
 const chain = "No. 3\n1..3..4\n.......\n.......\n.......\n.......\n.......\n......2\n"
 const two_islands = "No. 2\n2.....2\n.......\n.......\n.......\n.......\n.......\n.......\n"
 const options_5 = "--grade easy --seed 5 --width 7 --height 7"
+
+test "--last refuses another puzzle with the page's number, and nothing is printed or written"
+    with scenarios {
+  (own, number) = each(("--seed 42 --grade hard", "42"), ("--from new.txt", "007"), ("-s +7", "7"))
+  out = each("", "--out o")
+  with_tool(() => {
+    write_file("new.txt", chain.replace("No. 3", "No. 7"))
+    write_file("old.txt", two_islands.replace("No. 2", "No. {number}"))
+    result = run_command("{own} --last old.txt --save s --key k {out}")
+    expect result.exit_code == 1 and result.stdout == ""
+    expect result.stderr.contains("old.txt") and result.stderr.contains("same number")
+    expect ["s", "k", "o"].all(name => read_file(name) is none)
+  })
+}
+
+test "any other refusal comes before that of the same number" with scenarios {
+  (last, options, code, reason) = each(
+    (chain, "", 1, "same puzzle"),
+    (two_islands, "--starters 3", 1, "too many starters"),
+    ("No. 3\n1.....2\n.......\n.......\n.......\n.......\n.......\n.......", "", 1, "no solution"),
+    (two_islands, "--out old.txt", 2, "would overwrite"),
+  )
+  with_tool(() => {
+    write_file("new.txt", chain.replace("No. 3", "No. 7"))
+    write_file("old.txt", "No. 7{last[5..]}")
+    result = run_command("--from new.txt --last old.txt {options}")
+    expect result.exit_code == code and result.stderr.contains(reason)
+    expect not result.stderr.contains("same number")
+  })
+}
 
 fn instructions(svg: Str) -> List<Text> { elements(svg, "note").map(note => words(note)) }
 
