@@ -191,8 +191,9 @@ fn answer(last: Issue) -> Html {
 }
 
 pub fn puzzle_page(title: Str, issue: Issue, last: Issue? = none, starters: Int = 0) -> Text {
-  // A page never gives its own answer away.
+  // A page never gives its own answer away, or seems to.
   proved require if last is some(other) { other.rows() != issue.rows() }
+  proved require if last is some(other) { other.number != issue.number }
 
   // Nor do its starters finish the puzzle, or make its grade untrue.
   proved require starters == 0
