@@ -20,6 +20,7 @@ None.
    accepted, or its grade. Starters never make a page's grade untrue, whether its puzzle was read or
    made.
 9. The answer that's printed is last issue's one solution, and never that of the page's own puzzle.
+   It never bears the page's own number.
 10. No file crashes the command, or takes ten seconds. If one is refused or can't be read, nothing
     is printed or written.
 11. Nothing that's written or printed replaces a file that the run reads or writes, under any name.
@@ -54,6 +55,8 @@ None.
 - A file goes wrong at the first line that no puzzle file could have there. If it has too few rows
   or no island, that's the line after its last row. If text follows an empty line, both are named.
 - A file that hasn't ended after three seconds, such as a pipe that nobody writes to, is unreadable.
+- `same number` comes after any other refusal, but before anything is saved. So a run that would also
+  fail to save a file only reports the number. A random seed that matches is refused too.
 - With `--last`, the new map is up to 148 mm tall in place of 180, and the instructions are set
   smaller, beside the answer.
 - A starter that's the first half of a double bridge is centered like any single one, so that it

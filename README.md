@@ -24,7 +24,7 @@ Build it with `stet build`, which writes tmp/main.
 | `-k`, `--key` | Where to save the key | no key |
 | `--save` | Where to keep the puzzle as text | it isn't kept |
 | `--from` | A puzzle file to print, in place of `--grade`, `--seed`, `--width` and `--height` | one is made |
-| `--last` | A puzzle file whose answer goes below the map, unless it's the same puzzle | no answer |
+| `--last` | A puzzle file whose answer goes below the map, unless it's the same puzzle or number | no answer |
 | `--check` | A puzzle file to judge, with no other option. Prints its grade and its answer as text | |
 
 The same seed, grade and size make the same puzzle again. Most take well under a second, and an easy
@@ -59,7 +59,8 @@ refused with its line's number. Every file is then judged, and may be refused wi
   The maker works within the same limits, so its puzzles are never refused.
 
 `--last` also refuses the `same puzzle` as the page's own, which means one with the same rows. A
-padded, moved or mirrored copy isn't caught, though its answer would give the new puzzle away.
+padded, moved or mirrored copy isn't caught, though its answer would give the new puzzle away. It
+refuses a puzzle with the `same number` too, since readers would take its answer for this one's.
 
 ## Grades
 The command grows a network, erases its bridges and tries to solve it. Where the solver stalls, it
@@ -130,7 +131,8 @@ Each run also checks that:
 - A made puzzle has the grade that was asked for, and passes the same judging as one from a file. So
   judging it again gives the same grade, answer and steps.
 - No output will replace another file of the run.
-- Last issue's rows aren't the page's own. It's proved that no page with an answer skips this check.
+- Neither last issue's rows nor its number are the page's own. It's proved that no page with an
+  answer skips this check.
 
 **Where the proofs stop.** They're about the puzzle, its answer and its steps, and not the SVG or
 text that's drawn from them. They don't say that a search ends or succeeds, how seldom a file is

@@ -179,11 +179,11 @@ test "the largest key has room for ten notes, and for numbers of three digits" {
   expect elements(key, "note").size == 11 and elements(key, "badge").size >= 100
 }
 
-// A ring of islands with this number, in the corners of the map.
+// A ring of islands with this count, in the corners of the map. Each count has its own long number.
 fn corners(count: Int, width: Int, height: Int) -> Issue {
   row = "{count}{".".repeat(width - 2)}{count}"
   Issue {
-    number: 1 << 56,
+    number: (1 << 56) - count,
     sea: Sea { width: Side(width), height: Side(height) },
     graded: Graded.of(puzzle_of(row + "\n".repeat(height - 1) + row)),
   }

@@ -155,6 +155,12 @@ fn run(options: Options) {
   starter_count = options.starters?.value else 0
   starters.expect_room(issue.graded, starter_count)
 
+  // Every other refusal comes before this one.
+  if last is some(other) and other.number == issue.number {
+    file = options.last else panic("last issue's puzzle comes from --last")
+    fail Refused { file: file.text(), reason: "it has the same number as the page's own puzzle" }
+  }
+
   heading = Heading { title: options.title else "Bridges", seed: issue.number }
   texts = outputs.map(((output, _)) => match output {
     :saved_puzzle => issue.file_text()

@@ -378,6 +378,11 @@ test "a file that can't be read is named" with scenarios {
   })
 }
 
+// The ring, with a number that isn't this seed.
+fn other_ring(seed: Size) -> Text {
+  if seed == 7 { ring.replace("No. 7", "No. 8") } else { ring }
+}
+
 test "a kept puzzle gives the same page, key and file again" (
   seed: Size,
   width: SmallSide,
@@ -387,7 +392,7 @@ test "a kept puzzle gives the same page, key and file again" (
 ) with scenarios {
   with_tool(() => {
     made = "-s {seed} -g {grade} --width {width} --height {height}"
-    write_file("ring.txt", ring)
+    write_file("ring.txt", other_ring(seed))
     both = if has_last { "--title Ferries --last ring.txt" } else { "--title Ferries" }
     svg = printed("{made} {both} --save 1.txt --key 1.svg")
     expect printed("--from 1.txt {both} --save 2.txt --key 2.svg") == svg
@@ -427,8 +432,10 @@ test "nothing can overwrite a file that's read" with scenarios {
   })
 }
 
+type OtherThan42 = u32 where it != 42
+
 test "--last adds that puzzle's one solution, and changes neither the new puzzle nor its key" (
-  seed: u32,
+  seed: OtherThan42,
   width: SmallSide,
   grade: Grade,
 ) with scenarios {
@@ -532,7 +539,7 @@ test "--starters draws the key's first bridges, and changes no puzzle, key, file
   choice: u8,
 ) with scenarios {
   with_tool(() => {
-    write_file("ring.txt", ring)
+    write_file("ring.txt", other_ring(seed))
     options = "-s {seed} -g easy --width {width} --height 8 --last ring.txt"
     plain = printed("{options} --key plain.svg --save plain.txt")
     paper = Paper(printed_islands(maps(plain)[0]))
