@@ -325,6 +325,34 @@ test "a puzzle with no short key is refused, and the reason only says that none 
   })
 }
 
+test "a puzzle is hard if a bridge would cut off a group by crossing its way out" with scenarios {
+  with_tool(() => {
+    text = """
+      No. 1
+      3.4...3
+      .......
+      2.2.3..
+      ......2
+      3...2..
+      ...1..2
+      2.2..1.
+
+      """
+    write_file("b.txt", text)
+    expect printed("--check b.txt") == """
+      No. 1: hard, 7 by 7, 14 islands
+      3=4===3
+      |.....|
+      2.2=3.|
+      |...|.2
+      3---2.|
+      |..1--2
+      2-2--1.
+
+      """
+  })
+}
+
 test "--check takes no other option, even one that's given its default" with scenarios {
   other = each(
     "-g medium",
