@@ -57,12 +57,13 @@ fn tree_puzzle(edit rng: Rng, sites: [Point]) -> Puzzle {
   Puzzle(sites, counts)
 }
 
-// A puzzle on most of a lattice, whose key often comes close to ten notes.
-pub fn lattice_puzzle(seed: Int) -> Puzzle {
+// A puzzle on most of a lattice, whose key often comes close to ten notes. On less of it, more
+// of the routes cross.
+pub fn lattice_puzzle(seed: Int, share: F64 = 0.8) -> Puzzle {
   var rng = random.new(seed), sites = List<Point>()
   for y in 0..5 {
     for x in 0..6 {
-      if rng.chance(0.8) { sites.push(Point { x: 2 * x, y: 2 * y }) }
+      if rng.chance(share) { sites.push(Point { x: 2 * x, y: 2 * y }) }
     }
   }
 

@@ -83,6 +83,13 @@ test "one solution that the solver can't reach gets no grade" {
   )
 }
 
+test "the key's arguments are only said to fail if they fail a plain solver too" {
+  puzzle = lattice_puzzle(each(0..1500), share: 0.55)
+  _ = Graded.of(puzzle) catch refusal {
+    if refusal == :no_grade(:solver_stalls) { expect paper_for(puzzle).stalls_on_cut_offs() }
+  }
+}
+
 fn notes_in(diagram: Str) -> Int {
   Graded.of(puzzle_of(diagram)).steps.count(step => step is :rule_out(_))
 }

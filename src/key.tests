@@ -26,22 +26,6 @@ fn named_cell(svg: Str, name: Str) -> Cell {
   nearest_cell(x, y)
 }
 
-// The paper after a reader pencils in a count, and then what that forces at the pair's two islands.
-// A note doesn't go on to what the penciled bridges would cross.
-fn supposing(paper: Paper, pair: Size, count: Int) -> Paper {
-  var trial = copy paper
-  for i, drawn in paper.drawn { trial.caps[i] = drawn + paper.spare(i, true) }
-  trial.drawn[pair] = count
-  trial.caps[pair] = count
-  for island in [paper.pairs[pair].a, paper.pairs[pair].b] {
-    for other in paper.pairs_at(island) {
-      trial.drawn[other] += min(trial.forced_by(island, other, false), trial.spare(other, false))
-    }
-  }
-
-  trial
-}
-
 // A reader who traces the open routes from an island in the note finds just the group that it
 // gives, and no smaller group is cut off.
 fn expect_cut_off(svg: Str, trial: Paper, group: Str) {
@@ -71,7 +55,7 @@ fn follow_note(edit paper: Paper, svg: Str, note: Str) -> (Size, Int) {
   )
   supposed =
     ["no", "one", "two"].find(between(note, "having ", " ")) else panic("no count in {note}")
-  expect_cut_off(svg, supposing(paper, pair, supposed), between(note, "cut off ", ", so "))
+  expect_cut_off(svg, paper.supposing(pair, supposed), between(note, "cut off ", ", so "))
 
   conclusion = between(note, ", so ", ".").replace("&#39;", "'")
   if supposed == paper.drawn[pair] {

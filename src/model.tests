@@ -101,6 +101,52 @@ fn Paper.worked(self, sees_crossings: Bool) -> Paper {
 
 pub fn Paper.stalls(self, sees_crossings: Bool) -> Bool { not @worked(sees_crossings).is_solved() }
 
+// The paper after a reader pencils in a count, and then what that forces at the pair's two islands.
+// Its caps close the pairs that were crossed before, but not those that the penciled bridges cross.
+pub fn Paper.supposing(self, pair: Size, count: Int) -> Paper {
+  var trial = copy self
+  for i, drawn in @drawn { trial.caps[i] = drawn + @spare(i, true) }
+  trial.drawn[pair] = count
+  trial.caps[pair] = count
+  for island in [@pairs[pair].a, @pairs[pair].b] {
+    for other in @pairs_at(island) {
+      trial.drawn[other] += min(trial.forced_by(island, other, false), trial.spare(other, false))
+    }
+  }
+
+  trial
+}
+
+// For each pair, whether it has a bridge or could still get one.
+pub fn Paper.open_pairs(self, sees_crossings: Bool) -> List<Bool> {
+  List.filled_by(@pairs.size, i => @drawn[i] + @spare(i, sees_crossings) > 0)
+}
+
+fn Paper.would_cut_off(self, pair: Size, count: Int) -> Bool {
+  is_open = @supposing(pair, count).open_pairs(sees_crossings: true)
+  @reached(@pairs[0].a, i => is_open[i]).size < @numbers.size
+}
+
+// Whether a reader stalls even with every argument about cut-off groups, however many it takes.
+pub fn Paper.stalls_on_cut_offs(self) -> Bool {
+  var paper = @worked(true)
+  for i in 0..@pairs.size {
+    (fewest, most) = (paper.drawn[i], paper.drawn[i] + paper.spare(i, true))
+    if fewest == most { continue }
+    if paper.would_cut_off(i, fewest) {
+      paper.drawn[i] += 1
+    } else if paper.would_cut_off(i, most) {
+      paper.caps[i] = most - 1
+    } else {
+      continue
+    }
+
+    return paper.stalls_on_cut_offs()
+  }
+
+  not paper.is_solved()
+}
+
 // How many pairs could still take another bridge, once no more are forced.
 pub fn Paper.undecided(self, sees_crossings: Bool) -> Int {
   paper = @worked(sees_crossings)
