@@ -244,3 +244,45 @@ pub fn Bounds.block_crossers(edit self, puzzle: Puzzle, lane: Size) {
     @limit(crosser, 0)
   }
 }
+
+// Closes every lane that a bridge crosses.
+pub fn Bounds.block_all_crossed(edit self, puzzle: Puzzle) {
+  claim @follows_from(old self, puzzle)
+  claim every marks: Marks {
+    if (old self).mirrors(puzzle, marks) { @mirrors(puzzle, marks.with_all_crossed_closed(puzzle)) }
+  }
+
+  for lane in 0..puzzle.lanes.size {
+    invariant @fewest == old @fewest and @follows_from(old self, puzzle)
+    invariant if @fewest.size == puzzle.lanes.size {
+      every other, most in old @most {
+        @most[other]
+          == if other < lane and is_crossed(puzzle, old @fewest, other) {
+            min(most, 0)
+          } else {
+            most
+          }
+      }
+    }
+
+    if is_crossed(puzzle, @fewest, lane) { @limit(lane, 0) }
+  }
+
+  prove every marks: Marks {
+    every lane in 0..puzzle.lanes.size {
+      if (old self).mirrors(puzzle, marks) {
+        @most[lane] == marks.with_all_crossed_closed(puzzle).capacity(puzzle, lane)
+      }
+    }
+  } by {
+    capacity_after_crossings(puzzle, marks, lane)
+  }
+}
+
+fn is_crossed(puzzle: Puzzle, bridges: [Int], lane: Size) -> Bool {
+  claim every marks: Marks {
+    if marks.fits(puzzle) and marks.drawn == bridges { result == marks.is_crossed(puzzle, lane) }
+  }
+
+  puzzle.crossers[lane].any(crosser => bridges[crosser] > 0)
+}

@@ -1,14 +1,15 @@
 // The argument about cut-off groups: "if this lane had that many bridges, these islands couldn't
 // reach the rest". It covers two 1s that would only join each other, a larger group that would use
-// up all of its numbers, and a group that has just one way out.
+// up all of its numbers, and a group that has just one way out, which a bridge might cross.
 import ./bounds { Bounds }
 import ./groups { smallest_cut_off }
 import ./puzzle { Puzzle }
 import ./reasoning { Marks, members }
 import ./solution { is_solution }
 
-// With exactly `supposed` bridges in the lane, the islands in `group` would be cut off.
-pub data CutOff { lane: Size, supposed: Int, group: List<Size> }
+// With exactly `supposed` bridges in the lane, the islands in `group` would be cut off. If that
+// depends on crossings, `crossed` is a way out of the group that would be crossed.
+pub data CutOff { lane: Size, supposed: Int, group: List<Size>, crossed: Size? = none }
 
 // The argument is right: it names a count that no remaining solution has.
 pub spec fn CutOff.holds(self, puzzle: Puzzle, bounds: Bounds) -> Bool {
@@ -81,7 +82,27 @@ fn islands_in(group: [Bool]) -> List<Size> {
   islands
 }
 
-pub fn test_count(puzzle: Puzzle, bounds: Bounds, lane: Size, supposed: Int) -> CutOff? {
+// A lane that leads out of the group, and could take a bridge.
+fn way_out(puzzle: Puzzle, bounds: Bounds, group: [Bool]) -> Size {
+  claim result < puzzle.lanes.size and bounds.most[result] > 0
+  claim group[puzzle.lanes[result].from] != group[puzzle.lanes[result].to]
+
+  for index, lane in puzzle.lanes {
+    if bounds.most[index] > 0 and group[lane.from] != group[lane.to] { return index }
+  }
+
+  panic("a group that's only cut off by crossings has a way out without them")
+}
+
+// Looks for a group that this count would cut off. With `may_cross`, if there's no other, the
+// group's ways out may be crossed by the supposed bridges, or by those that they force.
+pub fn test_count(
+  puzzle: Puzzle,
+  bounds: Bounds,
+  lane: Size,
+  supposed: Int,
+  may_cross: Bool,
+) -> CutOff? {
   require lane < puzzle.lanes.size
   claim if result is some(found) {
     found.lane == lane and found.supposed == supposed and found.holds(puzzle, bounds)
@@ -90,20 +111,33 @@ pub fn test_count(puzzle: Puzzle, bounds: Bounds, lane: Size, supposed: Int) -> 
   claim if result is some(found) {
     every marks: Marks {
       if bounds.mirrors(puzzle, marks) {
-        marks.supposing(puzzle, lane, supposed).isolates(puzzle, found.group)
+        marks.supposing(puzzle, lane, supposed).shows(puzzle, found)
       }
     }
   }
 
   trial = suppose(puzzle, bounds, lane, supposed)
-  group = try smallest_cut_off(puzzle, trial.most)
+  if smallest_cut_off(puzzle, trial.most) is some(group) {
+    return CutOff { lane, supposed, group: islands_in(group) }
+  }
 
-  CutOff { lane, supposed, group: islands_in(group) }
+  if not may_cross { return none }
+  var blocked = copy trial
+  blocked.block_all_crossed(puzzle)
+  if blocked.most == trial.most { return none }
+  group = try smallest_cut_off(puzzle, blocked.most)
+
+  CutOff { lane, supposed, group: islands_in(group), crossed: way_out(puzzle, trial, group) }
 }
 
 // Returns the argument with the smallest group, among those that rule out the fewest or the most
 // bridges that one of these lanes could have.
-pub fn simplest_cut_off(puzzle: Puzzle, bounds: Bounds, lanes: [Size]) -> CutOff? {
+pub fn simplest_cut_off(
+  puzzle: Puzzle,
+  bounds: Bounds,
+  lanes: [Size],
+  may_cross: Bool = false,
+) -> CutOff? {
   claim if result is some(found) {
     found.holds(puzzle, bounds) and found.can_be_seen(puzzle, bounds)
   }
@@ -114,7 +148,7 @@ pub fn simplest_cut_off(puzzle: Puzzle, bounds: Bounds, lanes: [Size]) -> CutOff
   for lane in lanes {
     if not bounds.is_open(lane) { continue }
     for supposed in [bounds.most[lane], bounds.fewest[lane]] {
-      found = test_count(puzzle, bounds, lane, supposed) else continue
+      found = test_count(puzzle, bounds, lane, supposed, may_cross) else continue
       if found.group.size <= 2 { return found }  // A pair is simple enough to stop looking.
       if simplest is some(best) and best.group.size <= found.group.size { continue }
       simplest = found

@@ -1,4 +1,5 @@
 import ./diagrams { puzzle_of }
+import ./puzzle { Lane }
 import ./solver { solve }
 
 // The argument for the lane between two islands, once the other arguments have stalled.
@@ -32,4 +33,15 @@ test "a lane can't be empty if that would fill up a group" {
 
 test "there's no argument against a real solution" {
   expect argument("3.3\n...\n3.3", 0, 1) is none
+}
+
+test "a bridge may cut off a group by crossing its way out, but only if that's asked for" {
+  puzzle = puzzle_of("3.4...3\n.\n2.2.3..\n......2\n3...2..\n...1..2\n2.2..1.")
+  bounds = solve(puzzle, :medium).bounds
+  lane = puzzle.lanes.find(Lane { from: 4, to: 12 }) else panic("no lane from C3 to C7")
+  crossed = puzzle.lanes.find(Lane { from: 7, to: 8 }) else panic("no lane from A5 to E5")
+
+  expect simplest_cut_off(puzzle, bounds, [lane]) is none
+  expect simplest_cut_off(puzzle, bounds, [lane], may_cross: true)
+    == CutOff { lane, supposed: 1, group: [4, 5, 8, 12, 13], crossed }
 }

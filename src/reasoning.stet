@@ -88,6 +88,26 @@ pub spec fn Marks.with_crossers_closed(self, puzzle: Puzzle, lane: Int) -> Marks
   Marks { ..self, at_most }
 }
 
+// A bridge that's drawn or penciled in crosses the lane.
+pub spec fn Marks.is_crossed(self, puzzle: Puzzle, lane: Int) -> Bool {
+  require @fits(puzzle), 0 <= lane < puzzle.lanes.size
+
+  any index, other in puzzle.lanes {
+    @drawn[index] > 0 and are_crossed(puzzle.sites, puzzle.lanes[lane], other)
+  }
+}
+
+pub spec fn Marks.with_all_crossed_closed(self, puzzle: Puzzle) -> Marks {
+  require @fits(puzzle)
+  claim result.fits(puzzle)
+
+  at_most = range_list(0, puzzle.lanes.size).map(lane => {
+    if @is_crossed(puzzle, lane) { min(@at_most[lane], 0) } else { @at_most[lane] }
+  })
+
+  Marks { ..self, at_most }
+}
+
 // Draws what the island forces in its first `done` lanes, one after another.
 pub spec fn Marks.with_forced_at(self, puzzle: Puzzle, island: Int, done: Int) -> Marks {
   require @fits(puzzle), 0 <= island < puzzle.sites.size, 0 <= done <= puzzle.lanes_at[island].size
@@ -137,13 +157,26 @@ pub spec fn members(puzzle: Puzzle, group: [Size]) -> [Bool] {
   range_list(0, puzzle.sites.size).map(island => group.any(member => member == island))
 }
 
+// With the note's choice penciled in, its group is cut off. Crossings only count if the note names
+// a lane that's crossed, and that would otherwise lead out of the group.
+pub spec fn Marks.shows(self, puzzle: Puzzle, note: CutOff) -> Bool {
+  require @fits(puzzle)
+
+  lane = note.crossed else return @isolates(puzzle, note.group)
+  lane < puzzle.lanes.size
+    and @is_crossed(puzzle, lane)
+    and @capacity(puzzle, lane) > 0
+    and note.group.has(puzzle.lanes[lane].from) != note.group.has(puzzle.lanes[lane].to)
+    and @with_all_crossed_closed(puzzle).isolates(puzzle, note.group)
+}
+
 // The note is about a lane's fewest or most bridges, and the group that it names would be cut off.
 pub spec fn Marks.bears_out(self, puzzle: Puzzle, note: CutOff) -> Bool {
   require @fits(puzzle)
 
   note.lane < puzzle.lanes.size
     and (note.supposed == @drawn[note.lane] or note.supposed == @capacity(puzzle, note.lane))
-    and @supposing(puzzle, note.lane, note.supposed).isolates(puzzle, note.group)
+    and @supposing(puzzle, note.lane, note.supposed).shows(puzzle, note)
 }
 
 // The step adds a bridge that one of the lane's islands or a note has forced, or it's a true note.

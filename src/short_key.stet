@@ -141,7 +141,7 @@ fn one_note_further(puzzle: Puzzle, solvers: [Solver], lanes: [Size]) -> List<So
     for lane in lanes {
       if not solver.bounds.is_open(lane) { continue }
       for supposed in [solver.bounds.most[lane], solver.bounds.fewest[lane]] {
-        note = test_count(puzzle, solver.bounds, lane, supposed) else continue
+        note = test_count(puzzle, solver.bounds, lane, supposed, may_cross: false) else continue
         var next = copy solver
         next.follow(puzzle, note)
         rank(edit leaders, next)

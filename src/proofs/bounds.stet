@@ -44,6 +44,15 @@ proof fn room_after_building(
   }
 }
 
+// Only the lanes that are crossed lose room.
+proof fn capacity_after_crossings(puzzle: Puzzle, marks: Marks, lane: Int) {
+  require marks.fits(puzzle), 0 <= lane < puzzle.lanes.size
+
+  spec before = marks.capacity(puzzle, lane)
+  claim marks.with_all_crossed_closed(puzzle).capacity(puzzle, lane)
+    == if marks.is_crossed(puzzle, lane) { min(before, 0) } else { before }
+}
+
 // An island only forces more bridges once one of its lanes has changed.
 pub proof fn stays_settled(puzzle: Puzzle, earlier: Bounds, later: Bounds, island: Int) {
   require later.is_same_at(earlier, puzzle, island),

@@ -71,6 +71,11 @@ proof fn nothing_is_cut_off(puzzle: Puzzle, marks: Marks, group: [Size], bridges
   }
 }
 
+proof fn crossings_are_right(puzzle: Puzzle, marks: Marks, bridges: [Int]) {
+  require is_solution(puzzle, bridges), marks.allows(puzzle, bridges)
+  claim marks.with_all_crossed_closed(puzzle).allows(puzzle, bridges)
+}
+
 proof fn note_is_right(puzzle: Puzzle, grade: Grade, marks: Marks, note: CutOff, bridges: [Int]) {
   require is_solution(puzzle, bridges), marks.allows(puzzle, bridges), marks.bears_out(puzzle, note)
   claim marks.after(puzzle, grade, :rule_out(note)).allows(puzzle, bridges)
@@ -80,11 +85,9 @@ proof fn note_is_right(puzzle: Puzzle, grade: Grade, marks: Marks, note: CutOff,
     ends = puzzle.lanes[note.lane]
     first = marks.with_limit(note.lane, note.supposed).with_bridges(note.lane, note.supposed)
     forced_at_is_right(puzzle, first, ends.from, puzzle.lanes_at[ends.from].size, bridges)
-    nothing_is_cut_off(
-      puzzle,
-      marks.supposing(puzzle, note.lane, note.supposed),
-      note.group,
-      bridges,
-    )
+    supposed = marks.supposing(puzzle, note.lane, note.supposed)
+    nothing_is_cut_off(puzzle, supposed, note.group, bridges)
+    crossings_are_right(puzzle, supposed, bridges)
+    nothing_is_cut_off(puzzle, supposed.with_all_crossed_closed(puzzle), note.group, bridges)
   }
 }
