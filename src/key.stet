@@ -57,6 +57,19 @@ fn coordinates(sea: Sea) -> Html {
 const legend =
   "Build the bridges in this order. Where a double bridge has two numbers, build one at each."
 
+// A capital can be twice as wide as other characters are on average, so it counts as two.
+fn length_of(line: Str) -> Int { line.size + line.bytes.count(byte => byte is 'A'..='Z') }
+
+// A line of this length fits at the usual size. Only a note on a crossing can be longer.
+const usual_line_length = 130
+
+pub fn footer(lines: [Text]) -> Html {
+  longest = lines.map(line => length_of(line)).max() else 0
+  size = 310 * usual_line_length / max(longest, usual_line_length)  // In hundredths.
+
+  page.footer("Solution", lines, F64(size) / 100.0)
+}
+
 pub fn key_page(heading: Heading, sea: Sea, graded: Graded) -> Text {
   puzzle = graded.puzzle
   numbers = step_numbers(graded)
@@ -73,5 +86,5 @@ pub fn key_page(heading: Heading, sea: Sea, graded: Graded) -> Text {
   var lines: List<Text> = [legend]
   for note in notes { lines.push("Before {note.before}: {note.text}.") }
 
-  page.sheet(heading, "Key · {graded.grade.label}", sea, map, page.footer("Solution", lines, 3.1))
+  page.sheet(heading, "Key · {graded.grade.label}", sea, map, footer(lines))
 }

@@ -1,7 +1,7 @@
 // Puts the cut-off arguments into words. A reader can see capacity and crossings on the map, but
 // would have to guess at these.
 import ./cut_off { CutOff }
-import ./geometry { Point }
+import ./geometry { Point, Span }
 import ./graded { Graded }
 
 // A larger group wouldn't fit on one line.
@@ -38,14 +38,23 @@ table conclusion(supposed: Int, is_too_few: Bool) -> Str {
   _ | _     => "there's at most one"
 }
 
+fn describe_route(route: Span) -> Text { "from {name(route.from)} to {name(route.to)}" }
+
+fn describe_crossing(supposed: Span, crossed: Span) -> Text {
+  action = if supposed.crosses(crossed) { "cross" } else { "force a bridge across" }
+  "{action} the route {describe_route(crossed)} and "
+}
+
 fn explain(graded: Graded, cut_off: CutOff) -> Text {
   sites = graded.puzzle.sites
   span = graded.puzzle.lanes[cut_off.lane].span(sites)
-  supposition = "{describe_count(cut_off.supposed)} from {name(span.from)} to {name(span.to)}"
+  supposition = "{describe_count(cut_off.supposed)} {describe_route(span)}"
+  crossed = cut_off.crossed.map(lane => graded.puzzle.lanes[lane].span(sites))
+  crossing = crossed.map(route => describe_crossing(span, route)) else ""
   group = describe_group(cut_off.group.map(island => sites[island]), span.from)
   is_too_few = cut_off.supposed < graded.answer[cut_off.lane]
 
-  "having {supposition} would cut off {group}, so {conclusion(cut_off.supposed, is_too_few)}"
+  "having {supposition} would {crossing}cut off {group}, so {conclusion(cut_off.supposed, is_too_few)}"
 }
 
 pub fn notes_for(graded: Graded) -> List<Note> {

@@ -1,5 +1,5 @@
 import ./diagrams { puzzle_of }
-import ./key { key_page }
+import ./key { footer, key_page }
 import ./geometry { Sea }
 import ./lettering { text_width }
 import ./page { Heading }
@@ -46,4 +46,31 @@ test "the widest note stays 10 mm from the edge of the page" {
   text = "Before 200: {note_about(each(0..=2), each(1..=8))}.0"
   width = text_width(text, float(attribute(line, "font-size")), is_bold: false)
   expect float(attribute(line, "x")) + width <= 200.0
+}
+
+test "a note on a crossing says whether the supposed bridge does it, or one that it forces" {
+  across = Span { from: Point { x: 0, y: 4 }, to: Point { x: 4, y: 4 } }
+  down = Span { from: Point { x: 2, y: 2 }, to: Point { x: 2, y: 6 } }
+  above = Span { from: Point { x: 2, y: 2 }, to: Point { x: 4, y: 2 } }
+  expect describe_crossing(down, across) == "cross the route from A5 to E5 and "
+  expect describe_crossing(above, across) == "force a bridge across the route from A5 to E5 and "
+}
+
+// The size at which the key would set this note, and where it would end.
+fn setting(note: Text) -> (F64, F64) {
+  line = elements(footer([note]).text(), "note")[0]
+  size = float(attribute(line, "font-size"))
+  (size, float(attribute(line, "x")) + text_width(note, size, is_bold: false))
+}
+
+test "only a note on a crossing is set smaller, and the widest still keeps 10 mm from the edge" {
+  // The group is given three digits, which is the most that it can have.
+  plain = "Before 200: {note_about(each(0..=2), each(1..=8))}.".replace("p of ", "p of 10")
+  expect setting(plain).0 == 3.1
+
+  route = Span { from: Point { x: 22, y: 9 }, to: Point { x: 22, y: 11 } }
+  supposed = each(route, Span { from: Point { x: 0, y: 10 }, to: Point { x: 25, y: 10 } })
+  (size, right) = setting(plain.replace("would ", "would {describe_crossing(supposed, route)}"))
+  expect right <= 200.0
+  expect size >= 2.1  // That's the size of the bridges' numbers on the largest map.
 }
