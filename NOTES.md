@@ -40,8 +40,13 @@ None.
     largest map.
 - Every key has ten notes at most, so that they fit on the page.
 - A cut-off argument supposes a count for one route, and looks no further than the bridges that this
-  forces at that route's two islands. Its note is about the smallest group that's then cut off,
-  which may be a single island. It names up to six islands, and counts a larger group.
+  forces at that route's two islands, and the routes that any of those would cross. Its note is about
+  the smallest group that's then cut off, which may be a single island. It names up to six islands,
+  and counts a larger group.
+- A note only counts crossings if its choice would cut off no group without them. It then names one
+  crossed route that leads out of the group, though there may be more, and says whether the supposed
+  bridge or a forced one crosses it.
+- A key with a long note on a crossing has all of its lines set smaller, down to just over 2.1 mm.
 - A note may rule out a choice that would also leave an island short of its number.
 - A double bridge has one number in the key if both bridges are found at once, and otherwise two.
 - A long title is set smaller, to stay clear of the ferry, and is never cut short. Its size comes

@@ -96,7 +96,7 @@ fn way_out(puzzle: Puzzle, bounds: Bounds, group: [Bool]) -> Size {
 
 // Looks for a group that this count would cut off. With `may_cross`, if there's no other, the
 // group's ways out may be crossed by the supposed bridges, or by those that they force.
-pub fn test_count(
+fn test_count(
   puzzle: Puzzle,
   bounds: Bounds,
   lane: Size,
@@ -156,4 +156,21 @@ pub fn simplest_cut_off(
   }
 
   simplest
+}
+
+// Every argument about these lanes, including those on crossings, with the easiest to see first.
+pub fn all_cut_offs(puzzle: Puzzle, bounds: Bounds, lanes: [Size]) -> List<CutOff> {
+  claim every found in result {
+    found.holds(puzzle, bounds) and found.can_be_seen(puzzle, bounds)
+  }
+
+  var all = List<CutOff>()
+  for lane in lanes {
+    if not bounds.is_open(lane) { continue }
+    for supposed in [bounds.most[lane], bounds.fewest[lane]] {
+      all.push(test_count(puzzle, bounds, lane, supposed, may_cross: true) else continue)
+    }
+  }
+
+  all.sorted_by(found => (found.crossed is not none, found.group.size, found.supposed == 0))
 }

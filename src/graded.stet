@@ -44,7 +44,7 @@ pub fn Graded.of(puzzle: Puzzle, passes: Int = max_passes) -> Graded {
   claim if succeeds { result.puzzle == puzzle }
 
   // Another key is only looked for if the solver's own won't do.
-  claim if succeeds and result.grade == :hard {
+  claim if succeeds and result.grade == :hard and not stalls(puzzle, :hard) {
     if outcome_of(without_detours(puzzle, solve(puzzle, :hard))) is :found(steps) {
       result.steps == steps
     }
@@ -52,8 +52,9 @@ pub fn Graded.of(puzzle: Puzzle, passes: Int = max_passes) -> Graded {
 
   grade = lowest_possible_grade(puzzle)
   attempt = solve(puzzle, grade)
-  if not attempt.is_finished() { fail reason_for_stall(puzzle, attempt.bounds, passes) }
-  answer = attempt.bounds.fewest
+  furthest = if attempt.is_finished() { attempt } else { solve(puzzle, :hard, may_cross: true) }
+  if not furthest.is_finished() { fail reason_for_stall(puzzle, attempt.bounds, passes) }
+  answer = furthest.bounds.fewest
   if not follows_rules(puzzle, answer) { fail Refusal.no_solution }
 
   if grade != :hard {
@@ -73,11 +74,11 @@ pub fn Graded.of(puzzle: Puzzle, passes: Int = max_passes) -> Graded {
   Graded { puzzle, grade, answer, steps }
 }
 
-// Why a puzzle is refused, when all of the solver's arguments only got as far as `bounds`.
+// Why a puzzle is refused, when all of the solver's arguments stall. It searches within `bounds`.
 fn reason_for_stall(puzzle: Puzzle, bounds: Bounds, passes: Int) -> Refusal {
   proved require bounds.is_sound(puzzle)
     and is_beyond(puzzle, :medium, given: [])
-    and stalls(puzzle, :hard)
+    and not solve(puzzle, :hard, may_cross: true).is_finished()
   claim result.is_true_of(puzzle)
 
   var passes_left = passes

@@ -78,9 +78,12 @@ test "a puzzle's grade or refusal is what trying every possibility says" {
 }
 
 test "one solution that the solver can't reach gets no grade" {
-  expect grade_of("2..2..2\n.......\n2...1..\n..2...3\n.......\n1.3.2.2") fails :no_grade(
-    :solver_stalls
-  )
+  expect grade_of("1.2.2.2\n.\n1.2...2\n.\n2.3.1..\n.\n2.3...1") fails :no_grade(:solver_stalls)
+}
+
+test "a puzzle is hard if the solver only gets past a stall by a note on a crossing" {
+  diagram = "2..2..2\n.......\n2...1..\n..2...3\n.......\n1.3.2.2"
+  expect not solve(puzzle_of(diagram), :hard).is_finished() and grade_of(diagram) == :hard
 }
 
 test "the key's arguments are only said to fail if they fail a plain solver too" {
@@ -149,6 +152,7 @@ fn verdict(puzzle: Puzzle) -> Grade? {
 
 test "turning or mirroring a puzzle changes neither whether it's accepted nor its grade" {
   seed = each(0..200)
-  forms = eight_forms(if each(true, false) { lattice_puzzle(seed) } else { rough_puzzle(seed) })
+  puzzles = [lattice_puzzle(seed), lattice_puzzle(seed, share: 0.55), rough_puzzle(seed)]
+  forms = eight_forms(puzzles[each(0..3)])
   expect forms.map(form => verdict(form)) == List.filled(8, verdict(forms[0]))
 }

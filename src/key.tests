@@ -1,17 +1,19 @@
 // These tests play the key as a reader would, from nothing but its SVG.
-import ./diagrams { rough_puzzle }
+import ./diagrams { lattice_puzzle, puzzle_of, rough_puzzle }
 import ./maker
 import ./model { Cell, Paper }
 import ./reading {
   attribute, between, elements, int, labels, nearest_cell, printed_bridges, printed_islands,
   printed_number, printed_order, words,
 }
-import ./solver { Grade }
+import ./solver { Grade, solve, without_detours }
 
 type SmallSide = Int where 7 <= it <= 12
 
 fn key_for(seed: Int, sea: Sea, grade: Grade) -> Text {
-  key_page(Heading { title: "Bridges", seed }, sea, maker.make(seed, sea, grade))
+  svg = key_page(Heading { title: "Bridges", seed }, sea, maker.make(seed, sea, grade))
+  expect not svg.contains("cross")  // A made puzzle never needs a note on a crossing.
+  svg
 }
 
 // Finds a name such as C12 by the letters above the map, and the numbers to its left.
@@ -27,9 +29,9 @@ fn named_cell(svg: Str, name: Str) -> Cell {
 }
 
 // A reader who traces the open routes from an island in the note finds just the group that it
-// gives, and no smaller group is cut off.
-fn expect_cut_off(svg: Str, trial: Paper, group: Str) {
-  is_open = List.filled_by(trial.pairs.size, i => trial.drawn[i] + trial.spare(i, false) > 0)
+// gives, and no smaller group is cut off. Returns that group.
+fn expect_cut_off(svg: Str, trial: Paper, group: Str, sees_crossings: Bool) -> Set<Cell> {
+  is_open = trial.open_pairs(sees_crossings)
   (count, example) = group.cut_text(" that includes ")
   names = (example else group).replace(" and", ",")
   named = names.split_text(", ").map(name => named_cell(svg, name))
@@ -44,18 +46,39 @@ fn expect_cut_off(svg: Str, trial: Paper, group: Str) {
   } else {
     expect traced.size == int(between(count, "a group of ", " ")) and traced.size > 6
   }
+
+  traced
+}
+
+// The first route that this part of a note names.
+fn named_pair(paper: Paper, svg: Str, words: Str) -> Size {
+  paper.pair(
+    named_cell(svg, between(words, " from ", " ")),
+    named_cell(svg, between(words, " to ", " ")),
+  )
+}
+
+// The note's route is crossed in the way that it says, and would otherwise lead out of the group.
+fn expect_crossing(svg: Str, trial: Paper, pair: Size, group: Set<Cell>, crossing: Str) {
+  crossed = named_pair(trial, svg, crossing)
+  route = trial.pairs[crossed]
+  expect trial.open_pairs(false)[crossed] and not trial.open_pairs(true)[crossed]
+  expect group.has(route.a) != group.has(route.b)
+
+  is_direct = trial.drawn[pair] > 0 and trial.pairs[pair].between.any(sea => route.between.has(sea))
+  expect crossing.starts_with(if is_direct { "cross the" } else { "force a bridge across the" })
 }
 
 // Checks a note's argument, and marks its conclusion on the paper. Returns the pair that it's
 // about, and the number of bridges that it says the pair has at least.
 fn follow_note(edit paper: Paper, svg: Str, note: Str) -> (Size, Int) {
-  pair = paper.pair(
-    named_cell(svg, between(note, " from ", " ")),
-    named_cell(svg, between(note, " to ", " ")),
-  )
+  pair = named_pair(paper, svg, note)
   supposed =
     ["no", "one", "two"].find(between(note, "having ", " ")) else panic("no count in {note}")
-  expect_cut_off(svg, paper.supposing(pair, supposed), between(note, "cut off ", ", so "))
+  trial = paper.supposing(pair, supposed)
+  crossing = between(note, " would ", "cut off ")
+  group = expect_cut_off(svg, trial, between(note, "cut off ", ", so "), crossing != "")
+  if crossing != "" { expect_crossing(svg, trial, pair, group, crossing) }
 
   conclusion = between(note, ", so ", ".").replace("&#39;", "'")
   if supposed == paper.drawn[pair] {
@@ -135,4 +158,27 @@ test "the key of a typed puzzle can be followed, whatever the maker would think 
   graded = Graded.of(rough_puzzle(each(0..1000))) catch _ { return }
   sea = Sea { width: 7, height: 8 }
   expect_workable(key_page(Heading { title: "Bridges", seed: 1 }, sea, graded), graded.grade)
+}
+
+fn typed_key(graded: Graded) -> Text {
+  key_page(Heading { title: "Bridges", seed: 1 }, Sea { width: 11, height: 9 }, graded)
+}
+
+test "a note that depends on a crossing names the route that's crossed" {
+  svg = typed_key(Graded.of(puzzle_of("3.4...3\n.\n2.2.3..\n......2\n3...2..\n...1..2\n2.2..1.")))
+  expect_workable(svg, :hard)
+  expect elements(svg, "note")[1..].map(note => between(words(note), ": ", ".") + ".") == [
+    "having one bridge from C3 to C7 would cross the route from A5 to E5 and cut off C3, E3, E5, C7 and F7, so there's none.",
+  ]
+}
+
+test "a key that took a longer search can be followed, with any notes on crossings" {
+  puzzle = lattice_puzzle(each(0..500), share: each(0.55, 0.8))
+  graded = Graded.of(puzzle) catch _ { return }
+  own = solve(puzzle, :hard)
+  if own.is_finished() and without_detours(puzzle, own).steps == graded.steps { return }
+
+  svg = typed_key(graded)
+  expect elements(svg, "note").size <= 11
+  expect_workable(svg, :hard)
 }

@@ -48,6 +48,7 @@ spec fn deserves(sea: Sea, puzzle: Puzzle, grade: Grade) -> Bool {
     :easy => true
     :medium => leaves_a_third(puzzle, :easy)
     :hard => leaves_a_third(puzzle, :medium)
+      and solve(puzzle, :hard).is_finished()
       and without_detours(puzzle, solve(puzzle, :hard)).is_done
       and has_right_notes(sea, without_detours(puzzle, solve(puzzle, :hard)).steps)
   }

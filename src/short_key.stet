@@ -1,7 +1,7 @@
 // Looks for a key to a hard puzzle that has few enough notes to print. How many the solver makes
 // depends on the order in which it reads the lanes. So this tries the same things whichever way
 // round the puzzle is, and finds a key for all eight of its forms or for none.
-import ./cut_off { simplest_cut_off, test_count }
+import ./cut_off { all_cut_offs, simplest_cut_off }
 import ./geometry { Point, Span }
 import ./puzzle { Puzzle }
 import ./reasoning { leads_to }
@@ -103,6 +103,28 @@ fn key_as_turned(puzzle: Puzzle, form: Int, edit trials: Int) -> Outcome {
   outcome_of(key)
 }
 
+// The solver's own key if it's short enough, or else that of another form. Those seven share as
+// many trials as it had.
+fn simplest_key(puzzle: Puzzle, finished: Attempt) -> Outcome {
+  proved require not is_unsolvable(puzzle) and solves(puzzle, finished.steps)
+  claim if result is :found(steps) { is_short_key(puzzle, steps) }
+  claim if outcome_of(without_detours(puzzle, finished)) is :found(steps) {
+    result == :found(steps)
+  }
+
+  var outcome = outcome_of(without_detours(puzzle, finished)), trials = max_trials
+  if outcome is :found(_) { return outcome }
+  for form in 1..form_count {
+    match key_as_turned(puzzle, form, edit trials) {
+      :found(steps) => return :found(steps)
+      :undecided => outcome = :undecided
+      :not_found => {}
+    }
+  }
+
+  outcome
+}
+
 // The islands in reading order in this form, each with its place relative to the first.
 fn outline(puzzle: Puzzle, form: Int) -> List<(Int, Int, Int)> {
   sites = puzzle.sites.map(site => turned(site, form))
@@ -138,14 +160,10 @@ fn one_note_further(puzzle: Puzzle, solvers: [Solver], lanes: [Size]) -> List<So
 
   var leaders = List<Solver>()
   for solver in solvers {
-    for lane in lanes {
-      if not solver.bounds.is_open(lane) { continue }
-      for supposed in [solver.bounds.most[lane], solver.bounds.fewest[lane]] {
-        note = test_count(puzzle, solver.bounds, lane, supposed, may_cross: false) else continue
-        var next = copy solver
-        next.follow(puzzle, note)
-        rank(edit leaders, next)
-      }
+    for note in all_cut_offs(puzzle, solver.bounds, lanes) {
+      var next = copy solver
+      next.follow(puzzle, note)
+      rank(edit leaders, next)
     }
   }
 
@@ -169,22 +187,17 @@ fn boldest_key(puzzle: Puzzle) -> List<Step>? {
   }
 }
 
-// `attempt` is the solver's own, whose key is used if it's short enough. If it isn't, the other
-// seven forms share as many trials as it had. Bolder notes are harder to see, so they come last.
+// `attempt` is how far the solver got with no note on a crossing. Those and other bold notes are
+// harder to see, so they're only used if simple ones won't do.
 pub fn find_short_key(puzzle: Puzzle, attempt: Attempt) -> Outcome {
-  proved require not is_unsolvable(puzzle) and solves(puzzle, attempt.steps)
+  proved require not is_unsolvable(puzzle)
+  proved require if attempt.is_finished() { solves(puzzle, attempt.steps) }
   claim if result is :found(steps) { is_short_key(puzzle, steps) }
-  claim if outcome_of(without_detours(puzzle, attempt)) is :found(steps) { result == :found(steps) }
-
-  var outcome = outcome_of(without_detours(puzzle, attempt)), trials = max_trials
-  if outcome is :found(_) { return outcome }
-  for form in 1..form_count {
-    match key_as_turned(puzzle, form, edit trials) {
-      :found(steps) => return :found(steps)
-      :undecided => outcome = :undecided
-      :not_found => {}
-    }
+  claim if attempt.is_finished() and outcome_of(without_detours(puzzle, attempt)) is :found(steps) {
+    result == :found(steps)
   }
 
+  outcome: Outcome = if attempt.is_finished() { simplest_key(puzzle, attempt) } else { :not_found }
+  if outcome is :found(_) { return outcome }
   if boldest_key(puzzle) is some(steps) { :found(steps) } else { outcome }
 }

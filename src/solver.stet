@@ -219,8 +219,15 @@ pub fn Solver.follow(edit self, puzzle: Puzzle, note: CutOff) {
   _ = @build_needed(puzzle)
 }
 
-// Only argues about cut-off groups when nothing else helps, and only in `cut_off_lanes`.
-pub fn run(puzzle: Puzzle, grade: Grade, cut_off_lanes: [Size], given: [Int] = []) -> Attempt {
+// Only argues about cut-off groups when nothing else helps, and only in `cut_off_lanes`. With
+// `may_cross`, those arguments also count the lanes that their bridges would cross.
+pub fn run(
+  puzzle: Puzzle,
+  grade: Grade,
+  cut_off_lanes: [Size],
+  given: [Int] = [],
+  may_cross: Bool = false,
+) -> Attempt {
   proved require grade.uses_cut_offs or cut_off_lanes.is_empty()
   proved require is_safe_to_give(puzzle, given)
   claim result.bounds.is_sound(puzzle)
@@ -235,7 +242,7 @@ pub fn run(puzzle: Puzzle, grade: Grade, cut_off_lanes: [Size], given: [Int] = [
     invariant if grade != :hard { has_bridges(solver.bounds.fewest, given) }
 
     if not solver.build_needed(puzzle) { break }
-    cut_off = simplest_cut_off(puzzle, solver.bounds, cut_off_lanes) else break
+    cut_off = simplest_cut_off(puzzle, solver.bounds, cut_off_lanes, may_cross) else break
     solver.rule_out(puzzle, cut_off)
   }
 
@@ -252,13 +259,19 @@ pub fn indexes(count: Size) -> List<Size> { List.filled_by(count, index => Size(
 
 // Goes as far as the grade's arguments can, or until an island can't have its number. It starts
 // with the `given` bridges in each lane, which have to be part of every solution.
-pub fn solve(puzzle: Puzzle, grade: Grade, given: [Int] = []) -> Attempt {
+pub fn solve(puzzle: Puzzle, grade: Grade, given: [Int] = [], may_cross: Bool = false) -> Attempt {
   proved require is_safe_to_give(puzzle, given)
   claim result.bounds.is_sound(puzzle)
   claim leads_to(puzzle, grade, result.steps, result.bounds.fewest, given)
   claim if grade != :hard and not result.is_finished() { is_beyond(puzzle, grade, given) }
 
-  run(puzzle, grade, indexes(if grade.uses_cut_offs { puzzle.lanes.size } else { 0 }), given)
+  run(
+    puzzle,
+    grade,
+    indexes(if grade.uses_cut_offs { puzzle.lanes.size } else { 0 }),
+    given,
+    may_cross,
+  )
 }
 
 pub fn note_count(steps: [Step]) -> Int { steps.count(step => step is :rule_out(_)) }
