@@ -46,6 +46,11 @@ pub fn Span.between(a: Point, b: Point) -> Span {
   if (a.x, a.y) < (b.x, b.y) { Span { from: a, to: b } } else { Span { from: b, to: a } }
 }
 
+// Whether this point comes first in reading order.
+pub fn Point.is_before(self, other: Point) -> Bool {
+  @y < other.y or (@y == other.y and @x < other.x)
+}
+
 // The number of steps across and down from one point to the other.
 pub fn Point.distance(self, other: Point) -> Int { (@x - other.x).abs() + (@y - other.y).abs() }
 

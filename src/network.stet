@@ -119,10 +119,12 @@ pub fn Network.with_island_moved(self, edit rng: Rng, from: Point, to: Point) ->
 // that the solver can learn nothing from the order in which they were added.
 pub fn Network.puzzle(self) -> Puzzle {
   sites = @sites.sorted_by(site => (site.y, site.x))
-  counts =
-    sites.map(site => @links.sum(link => if link.span.ends_at(site) { link.count } else { 0 }))
+  var ends = List.filled(@sea.width * @sea.height, 0)  // How many bridges end in each cell.
+  for link in @links {
+    for end in [link.span.from, link.span.to] { ends[end.y * @sea.width + end.x] += link.count }
+  }
 
-  Puzzle(sites, counts)
+  Puzzle(sites, sites.map(site => ends[site.y * @sea.width + site.x]))
 }
 
 // The number of bridges in each lane of this network's puzzle.

@@ -58,67 +58,121 @@ spec fn has_no_repeats(lanes: [Lane]) -> Bool {
   }
 }
 
+spec fn is_in_reading_order(sites: [Point]) -> Bool {
+  every i in 0..sites.size {
+    every j in 0..i { sites[j].is_before(sites[i]) }
+  }
+}
+
+spec fn are_in_order(lanes: [Lane]) -> Bool {
+  every i in 0..lanes.size {
+    every j in 0..i { lanes[j].from <= lanes[i].from }
+  }
+}
+
 pub fn are_crossed(sites: [Point], first: Lane, second: Lane) -> Bool {
   first.span(sites).crosses(second.span(sites))
 }
 
+// An island's neighbor to the right can only be the next one, and the one below is the next in its
+// column.
 fn find_lanes(sites: [Point]) -> List<Lane> {
-  claim are_all_lanes(sites, result)
+  proved require is_in_reading_order(sites)
+  claim are_all_lanes(sites, result) and are_in_order(result)
 
   var lanes = List<Lane>()
-  for from in 0..sites.size {
-    invariant has_no_repeats(lanes)
+  for from, site in sites {
+    invariant has_no_repeats(lanes) and are_in_order(lanes)
+    invariant every found: Lane {
+      lanes.has(found) == (is_lane(sites, found) and found.from < from)
+    }
 
-    for to in 0..sites.size {
-      invariant every found: Lane {
-        lanes.has(found)
-          == (is_lane(sites, found)
-            and (found.from < from or (found.from == from and found.to < to)))
-      }
-
-      lane = Lane { from, to }
-      if lane.span(sites).is_clear(sites) { lanes.push(lane) }
+    later = sites[from + 1..]
+    if later.first()?.y == site.y { lanes.push(Lane { from, to: from + 1 }) }
+    if later.find_where(other => other.x == site.x) is some(at) {
+      lanes.push(Lane { from, to: from + 1 + at })
     }
   }
 
   lanes
 }
 
-fn lanes_touching(lanes: [Lane], island: Size) -> List<Size> {
-  claim result == range_list(0, lanes.size).filter(lane => lanes[lane].touches(island))
+fn find_lanes_at(island_count: Size, lanes: [Lane]) -> List<List<Size>> {
+  proved require every lane in lanes { lane.from < lane.to < island_count }
+  claim result.size == island_count
+  claim every island, listed in result {
+    listed == range_list(0, lanes.size).filter(lane => lanes[lane].touches(island))
+  }
 
-  var found = List<Size>()
+  var lanes_at = List.filled(island_count, List<Size>())
   for index, lane in lanes {
-    if lane.touches(island) { found.push(index) }
+    lanes_at[lane.from].push(index)
+    lanes_at[lane.to].push(index)
   }
 
-  found
+  lanes_at
 }
 
-fn lanes_crossing(sites: [Point], lanes: [Lane], lane: Lane) -> List<Size> {
-  claim every other in result {
-    other < lanes.size and are_crossed(sites, lane, lanes[other])
-  }
+// Only lanes that cross are listed. That includes each pair whose first lane is before `done`, or
+// is that one, with its second before `next`.
+spec fn lists_crossings(
+  sites: [Point],
+  lanes: [Lane],
+  crossers: [List<Size>],
+  done: Int,
+  next: Int,
+) -> Bool {
+  require are_all_lanes(sites, lanes)
 
-  claim every index, other in lanes {
-    if are_crossed(sites, lane, other) { result.has(index) }
-  }
-
-  var found = List<Size>()
-  for index, other in lanes {
-    if are_crossed(sites, lane, other) { found.push(index) }
-  }
-
-  found
+  crossers.size == lanes.size
+    and (every lane, listed in crossers {
+      every other in listed {
+        other < lanes.size and are_crossed(sites, lanes[lane], lanes[other])
+      }
+    })
+    and every i, first in lanes {
+      every j, second in lanes {
+        if (min(i, j) < done or (min(i, j) == done and max(i, j) < next))
+            and are_crossed(sites, first, second) {
+          crossers[i].has(j)
+        }
+      }
+    }
 }
 
+// Of two lanes that cross, the later one starts before the earlier one ends.
+fn find_crossers(sites: [Point], lanes: [Lane]) -> List<List<Size>> {
+  proved require is_in_reading_order(sites) and are_all_lanes(sites, lanes) and are_in_order(lanes)
+  claim lists_crossings(sites, lanes, result, lanes.size, 0)
+
+  var crossers = List.filled(lanes.size, List<Size>())
+  for index, lane in lanes {
+    invariant lists_crossings(sites, lanes, crossers, index, 0)
+
+    for later in index + 1..lanes.size {
+      invariant lists_crossings(sites, lanes, crossers, index, later)
+
+      if lanes[later].from >= lane.to { break }
+      if are_crossed(sites, lane, lanes[later]) {
+        crossers[index].push(later)
+        crossers[later].push(index)
+      }
+    }
+  }
+
+  crossers
+}
+
+// The islands are in reading order, so that lanes and crossings can be found without trying every
+// pair. The maker needs that speed, as it calls this for each change that it tries.
 pub fn Puzzle.new(take sites: List<Point>, take counts: List<Int>) -> Puzzle {
   require counts.size == sites.size
+  require every i in 1..sites.size { sites[i - 1].is_before(sites[i]) }
   claim result.sites == old sites and result.counts == old counts
 
   lanes = find_lanes(sites)
-  lanes_at = List.filled_by(sites.size, island => lanes_touching(lanes, island))
-  crossers = lanes.map(lane => lanes_crossing(sites, lanes, lane))
+  lanes_at = find_lanes_at(sites.size, lanes)
+  crossers = find_crossers(sites, lanes)
 
   Puzzle { sites, counts, lanes, lanes_at, crossers }
 }

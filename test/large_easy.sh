@@ -1,5 +1,6 @@
 #!/bin/sh
 # Has the built program, $PROGRAM, make the slowest easy puzzle of seeds 1 to 300 on the largest map.
+# An unoptimized build only just does it in time, so if this fails, try again with --optimized.
 set -eu
 
 timeout 5 "$PROGRAM" --grade easy --seed 194 --width 26 --height 26 --out 194.svg > out
