@@ -1,8 +1,8 @@
 // Islands and their bridges, before the bridges are erased. A network always obeys the rules, so
 // the puzzle that's read off it has at least one solution.
+import graph { UnionFind }
 import random { Rng }
 import ./geometry { Point, Sea, Span }
-import ./groups { find_cut_off }
 import ./puzzle { Puzzle }
 
 // These were chosen by eye. Loops make a puzzle interesting, and too many make it ambiguous.
@@ -105,14 +105,24 @@ fn Network.remove_island(edit self, edit rng: Rng, site: Point) {
   }
 }
 
+// The cells are numbered from 0, in reading order.
+fn Network.cell_number(self, site: Point) -> Size { site.y * @sea.width + site.x }
+
+fn Network.is_connected(self) -> Bool {
+  var groups = UnionFind(), group_count = @sites.size
+  for link in @links {
+    if groups.union(@cell_number(link.span.from), @cell_number(link.span.to)) { group_count -= 1 }
+  }
+
+  group_count == 1
+}
+
 // Returns none if the island can't go there, or if moving it would split the network.
 pub fn Network.with_island_moved(self, edit rng: Rng, from: Point, to: Point) -> Network? {
   var moved = copy self
   moved.remove_island(edit rng, from)
   if not moved.add_island(edit rng, to) { return none }
-
-  puzzle = moved.puzzle()
-  if find_cut_off(puzzle, moved.bridges(puzzle)) is none { moved } else { none }
+  if moved.is_connected() { moved } else { none }
 }
 
 // Erases the bridges, and leaves each island's count. The islands are listed in reading order, so
@@ -121,14 +131,8 @@ pub fn Network.puzzle(self) -> Puzzle {
   sites = @sites.sorted_by(site => (site.y, site.x))
   var ends = List.filled(@sea.width * @sea.height, 0)  // How many bridges end in each cell.
   for link in @links {
-    for end in [link.span.from, link.span.to] { ends[end.y * @sea.width + end.x] += link.count }
+    for end in [link.span.from, link.span.to] { ends[@cell_number(end)] += link.count }
   }
 
-  Puzzle(sites, sites.map(site => ends[site.y * @sea.width + site.x]))
-}
-
-// The number of bridges in each lane of this network's puzzle.
-fn Network.bridges(self, puzzle: Puzzle) -> List<Int> {
-  counts = Map.of(@links, link => (link.span, link.count))
-  puzzle.lanes.map(lane => counts.get(lane.span(puzzle.sites)) else 0)
+  Puzzle(sites, sites.map(site => ends[@cell_number(site)]))
 }

@@ -5,6 +5,12 @@ import ./solution { follows_rules }
 type Near = Int where -1 <= it <= 7
 type Change = add(Near, Near) | move(u8, Near, Near)
 
+// The number of bridges in each lane of this network's puzzle.
+fn Network.bridges(self, puzzle: Puzzle) -> List<Int> {
+  counts = Map.of(@links, link => (link.span, link.count))
+  puzzle.lanes.map(lane => counts.get(lane.span(puzzle.sites)) else 0)
+}
+
 fn expect_obeys_rules(network: Network) {
   puzzle = network.puzzle()
   bridges = network.bridges(puzzle)

@@ -1,6 +1,6 @@
 #!/bin/sh
 # Has the built program, $PROGRAM, make the slowest easy puzzle of seeds 1 to 300 on the largest map.
-# An unoptimized build only just does it in time, so if this fails, try again with --optimized.
+# A build that isn't optimized takes about three times as long.
 set -eu
 
 timeout 5 "$PROGRAM" --grade easy --seed 194 --width 26 --height 26 --out 194.svg > out
