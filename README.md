@@ -46,6 +46,10 @@ which `=` and `H` are double bridges.
     2..2...1.       2--2---1|
     .....2..3       .....2==3
 
+**A file's rows are the whole puzzle.** It doesn't record its size, so one that has lost its last rows
+can pass as a smaller puzzle with the same number, and `--last` would print that puzzle's answer.
+Before you use a file, compare the size that `--check` prints with the one on the printed page.
+
 Windows line ends, a missing last newline and empty lines at the end are fine. Any other slip is
 refused with its line's number. Every file is then judged, and may be refused with:
 

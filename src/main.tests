@@ -353,6 +353,16 @@ test "a puzzle is hard if a bridge would cut off a group by crossing its way out
   })
 }
 
+test "a file that has lost its last rows may pass, and --check then gives a size that isn't the page's"
+    with scenarios {
+  with_tool(() => {
+    expect printed("--seed 1 --save 1.txt").contains("No. 1 · 11 × 11")
+    kept = read_file("1.txt") else panic("the puzzle wasn't saved")
+    write_file("1.txt", kept.lines()[..8].join("\n"))
+    expect between(printed("--check 1.txt"), ", ", ", ") == "11 by 7"
+  })
+}
+
 test "--check takes no other option, even one that's given its default" with scenarios {
   other = each(
     "-g medium",
