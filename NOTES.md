@@ -40,9 +40,9 @@ None.
     largest map.
 - Every key has ten notes at most, so that they fit on the page.
 - A cut-off argument supposes a count for one route, and looks no further than the bridges that this
-  forces at that route's two islands, and the routes that any of those would cross. Its note is about
-  the smallest group that's then cut off, which may be a single island. It names up to six islands,
-  and counts a larger group.
+  forces at that route's two islands, and the routes that any of those would cross. Its note is
+  about the smallest group that's then cut off, which may be a single island. It names up to six
+  islands, and counts a larger group.
 - A note only counts crossings if its choice would cut off no group without them. It then names one
   crossed route that leads out of the group, though there may be more, and says whether the supposed
   bridge or a forced one crosses it.
@@ -60,8 +60,8 @@ None.
 - A file goes wrong at the first line that no puzzle file could have there. If it has too few rows
   or no island, that's the line after its last row. If text follows an empty line, both are named.
 - A file that hasn't ended after three seconds, such as a pipe that nobody writes to, is unreadable.
-- `same number` comes after any other refusal, but before anything is saved. So a run that would also
-  fail to save a file only reports the number. A random seed that matches is refused too.
+- `same number` comes after any other refusal, but before anything is saved. So a run that would
+  also fail to save a file only reports the number. A random seed that matches is refused too.
 - With `--last`, the new map is up to 148 mm tall in place of 180, and the instructions are set
   smaller, beside the answer.
 - A starter that's the first half of a double bridge is centered like any single one, so that it

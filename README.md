@@ -27,10 +27,10 @@ Build it with `stet build`, which writes tmp/main.
 | `--last` | A puzzle file whose answer goes below the map, unless it's the same puzzle or number | no answer |
 | `--check` | A puzzle file to judge, with no other option. Prints its grade and its answer as text | |
 
-The same seed, grade and size make the same puzzle again. Most take well under a second, and an easy
-one on the largest map takes a few seconds. The exit code is 2 for a wrong option, such as an output
-that would replace another file of the run. It's 1 if a file was refused or couldn't be read or
-saved, no puzzle was found, or there were too many starters.
+The same seed, grade and size make the same puzzle again. Most take well under a second, and the
+slowest of 300 easy ones on the largest map takes about two. The exit code is 2 for a wrong option,
+such as an output that would replace another file of the run. It's 1 if a file was refused or
+couldn't be read or saved, no puzzle was found, or there were too many starters.
 
 ## Puzzle files
 A file has the puzzle's number, and then its rows, with 1 to 8 for an island and a dot for water.
@@ -46,21 +46,26 @@ which `=` and `H` are double bridges.
     2..2...1.       2--2---1|
     .....2..3       .....2==3
 
-**A file's rows are the whole puzzle.** It doesn't record its size, so one that has lost its last rows
-can pass as a smaller puzzle with the same number, and `--last` would print that puzzle's answer.
-Before you use a file, compare the size that `--check` prints with the one on the printed page.
+**A file's rows are the whole puzzle.** It doesn't record its size, so one that has lost its last
+rows can pass as a smaller puzzle with the same number, and `--last` would print that puzzle's
+answer. Before you use a file, compare the size that `--check` prints with the one on the printed
+page.
 
 Windows line ends, a missing last newline and empty lines at the end are fine. Any other slip is
 refused with its line's number. Every file is then judged, and may be refused with:
 
 - `no solution`.
 - `several solutions`, and two islands whose bridges differ between them.
-- `no grade`: it has one solution, but fits none of the grades below, or its key would need more
-  than ten notes.
+- `no grade`: it has one solution, but fits none of the grades below, or no key of ten notes or
+  fewer was found (see below).
 - `undecided`: the search reached its limit. That's **100,000 passes** over the islands in looking
   for solutions or a decoy, and **1,000,000 trials** of a route in cutting a key's notes down to
-  those that matter. Each takes a few seconds at most, and gives the same verdict on any machine.
-  The maker works within the same limits, so its puzzles are never refused.
+  those that matter, with as many again for the puzzle's other forms. Each takes a few seconds at
+  most, and gives the same verdict on any machine. The maker works within the same limits, so its
+  puzzles are never refused.
+
+Short of `undecided`, turning or mirroring a puzzle never changes whether it's accepted, or its
+grade.
 
 `--last` also refuses the `same puzzle` as the page's own, which means one with the same rows. A
 padded, moved or mirrored copy isn't caught, though its answer would give the new puzzle away. It
@@ -76,15 +81,32 @@ adds or moves islands and tries again. A puzzle gets the lowest grade whose argu
   explains each of these in a note, and marks the next bridge's number in orange. A hard puzzle
   always has a decoy, which meets every number without a crossing but leaves some islands apart.
 
+A cut-off argument supposes a count for one route, and adds the bridges that this forces at the
+route's two islands. Any of those may close the routes that they cross, and a note that depends on
+that says so, and names such a route. Only typed puzzles have these notes.
+
+### How far it looks for a key
+A key has ten notes at most, of either kind. The command takes the first of these that's short
+enough:
+
+1. The solver's own key. At each stall it makes the note with the smallest group, without counting
+   crossings, and at the end it takes out the notes that led nowhere.
+2. The keys that it would give the puzzle's seven other forms, turned or mirrored.
+3. A search among the notes that decide the most, including those on crossings. It tries every first
+   note, keeps the **ten** positions that leave least undecided, tries every next note from each of
+   those, and so on up to ten notes.
+
+It doesn't try every order of notes, so a puzzle that's refused may still have a short key.
+
 ## Starters
 `--starters N` draws the bridges that the key numbers 1 to N, and adds a line about them to "How to
 play". They aren't kept in a puzzle file, so give `--from` the same N to get the same page.
 
 The command refuses with `too many starters`, and says the most that the puzzle can take, if they
-would leave no bridge to draw, or **make its grade untrue.** With its starters drawn, a medium puzzle
-still has to need crossings, and a hard one still has to need cut-off groups and have a decoy. On
-the usual map, that tends to allow some 25 or 30. The search for those decoys has 100,000 passes in
-all. If they run out, the message says so, and gives the most that it's sure of.
+would leave no bridge to draw, or **make its grade untrue.** With its starters drawn, a medium
+puzzle still has to need crossings, and a hard one still has to need cut-off groups and have a
+decoy. On the usual map, that tends to allow some 25 or 30. The search for those decoys has 100,000
+passes in all. If they run out, the message says so, and gives the most that it's sure of.
 
 ## What's proved, and what isn't
 **Proved,** for every puzzle that's handed to the drawing code, whether it was made or read from a
@@ -93,10 +115,11 @@ file (src/graded.stet):
 - The steps behind its key can be followed in order from a blank page, and they draw exactly that
   answer. Each bridge is forced by the steps before it, using only the arguments of its grade.
 - The choice that a note rules out really would cut off the note's group, and that group is one
-  piece, whose islands could still reach each other.
+  piece, whose islands could still reach each other. If that takes a crossing, the note has a route
+  that would be crossed, and that would otherwise lead out of the group.
 - It's called hard only if no steps of capacity and crossings solve it, in any order, and medium or
   hard only if no steps of capacity alone do. So the solver never gives up early on those arguments.
-- A hard puzzle's steps have ten notes at most.
+- A hard puzzle's steps have ten notes at most. They're the solver's own, if those are short enough.
 
 src/reasoning.stet says what a step is, and shares no code with the solver except the puzzle's
 geometry. Such a step is proved never to be a guess: it's right for every solution.
@@ -112,9 +135,9 @@ geometry. Such a step is proved never to be a guess: it's right for every soluti
 - With `no grade`, it has exactly one, and capacity and crossings can't solve it. If the message
   says that it doesn't depend on keeping the map connected, it has no decoy.
 
-Two reasons for `no grade` say more than is proved. "The key's arguments can't work it out" only
-means that this solver stalled. "Its key would need more than ten notes" only describes the key that
-this solver found, and **can be untrue,** since there may be a shorter one (see REVIEWS.md).
+For "the key's arguments can't work it out", it's proved that this solver stalled with all of them.
+That no other order of notes would get further is only tested. "No key of ten notes or fewer was
+found" only reports on the search above.
 
 **Proved,** for the starters that are handed to the drawing code (src/starters.stet):
 - They're the bridges of the first N steps that build something. That the key's page numbers those
@@ -149,6 +172,9 @@ error might solve one without using crossings.
   play the key from its SVG, by its numbers, its orange marks, the words of its notes and the labels
   on its edges.
 - Where a choice would cut off several groups, its note is about the smallest.
+- A puzzle's eight forms get the same verdict. That includes hard seeds 1 to 100 on the largest map.
+- Easy seeds 1 to 300 on the largest map each take under five seconds. The gate only times the
+  slowest, and slow/easy_seeds.sh times them all.
 - The map and the text lie on the page, the title stays clear of the ferry, and islands, labels,
   numbers and the two lines of a double bridge keep apart. Text is measured in Helvetica's widths,
   so a wider substitute font, or a title of unusually wide characters, could still run over.
@@ -158,5 +184,5 @@ error might solve one without using crossings.
   prints the grade and the answer that were found.
 - Last issue's answer is drawn as it was found, below the map, with its cells at least 3 mm apart.
 - `--starters` changes no puzzle, key, saved file or last issue's answer, and 0 changes nothing.
-- No file causes a panic or takes ten seconds. The slowest that we could breed takes under four.
+- No file causes a panic or takes ten seconds. The slowest that we could breed takes under five.
 - Two names are known to be one file through links, other spellings and redirection.
