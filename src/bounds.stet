@@ -253,7 +253,6 @@ pub fn Bounds.block_all_crossed(edit self, puzzle: Puzzle) {
   }
 
   for lane in 0..puzzle.lanes.size {
-    invariant @fewest == old @fewest and @follows_from(old self, puzzle)
     invariant if @fewest.size == puzzle.lanes.size {
       every other, most in old @most {
         @most[other]

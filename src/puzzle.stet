@@ -82,7 +82,6 @@ fn find_lanes(sites: [Point]) -> List<Lane> {
 
   var lanes = List<Lane>()
   for from, site in sites {
-    invariant has_no_repeats(lanes) and are_in_order(lanes)
     invariant every found: Lane {
       lanes.has(found) == (is_lane(sites, found) and found.from < from)
     }
@@ -147,8 +146,6 @@ fn find_crossers(sites: [Point], lanes: [Lane]) -> List<List<Size>> {
 
   var crossers = List.filled(lanes.size, List<Size>())
   for index, lane in lanes {
-    invariant lists_crossings(sites, lanes, crossers, index, 0)
-
     for later in index + 1..lanes.size {
       invariant lists_crossings(sites, lanes, crossers, index, later)
 

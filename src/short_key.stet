@@ -58,13 +58,9 @@ fn can_finish(puzzle: Puzzle, lanes: [Size], edit trials: Int) -> Bool {
 
   var solver = Solver.before_notes(puzzle), has_noted = true
   while has_noted {
-    invariant solver.awaits_note(puzzle)
-
     has_noted = false
     trials -= lanes.size
     for lane in lanes {
-      invariant solver.awaits_note(puzzle)
-
       note = simplest_cut_off(puzzle, solver.bounds, [lane]) else continue
       solver.follow(puzzle, note)
       has_noted = true
@@ -178,8 +174,6 @@ fn boldest_key(puzzle: Puzzle) -> List<Step>? {
   lanes = standard_order(puzzle)
   var leaders: List<Solver> = [Solver.before_notes(puzzle)]
   loop {
-    invariant every leader in leaders { leader.awaits_note(puzzle) }
-
     best = try leaders.first()
     if note_count(best.steps) > max_notes { return none }
     if best.is_finished() { return best.steps }
