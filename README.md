@@ -100,7 +100,8 @@ It doesn't try every order of notes, so a puzzle that's refused may still have a
 
 ## Starters
 `--starters N` draws the bridges that the key numbers 1 to N, and adds a line about them to "How to
-play". They aren't kept in a puzzle file, so give `--from` the same N to get the same page.
+play". It doesn't change the puzzle, its key or last issue's answer. Starters aren't kept in a
+puzzle file, so give `--from` the same N to get the same page.
 
 The command refuses with `too many starters`, and says the most that the puzzle can take, if they
 would leave no bridge to draw, or **make its grade untrue.** With its starters drawn, a medium
