@@ -192,6 +192,46 @@ test "--check prints a puzzle's grade and its answer" with scenarios {
   })
 }
 
+test "with no grade or size, a puzzle is medium and 11 by 11" with scenarios {
+  with_tool(() => {
+    expect run_command("--seed 3 --save 3.txt --out 3.svg") == CommandResult {}
+    expect printed("--check 3.txt") == """
+      No. 3: medium, 11 by 11, 28 islands
+      1..1--4-4=3
+      |.....H.|1|
+      |.....H.|||
+      4--3=2H.|||
+      H.....H.1|2
+      5=4=4=6==5|
+      |1-2-3...H|
+      |....H...H3
+      |....3-3=4H
+      |.........H
+      2-3=4==2..2
+
+      """
+  })
+}
+
+test "a puzzle is hard if a bridge would force another across a group's way out" with scenarios {
+  with_tool(() => {
+    write_file("5.txt", "No. 5\n2...3.3\n.......\n..1...3\n.......\n....1.2\n.......\n1.2...2\n")
+    expect printed("--check 5.txt") == """
+      No. 5: hard, 7 by 7, 10 islands
+      2---3-3
+      |...|.H
+      |.1.|.3
+      |.|.|.|
+      |.|.1.2
+      |.|...|
+      1.2---2
+
+      """
+    expect printed("--from 5.txt --key key.svg") != ""
+    expect read_file("key.svg")?.contains("would force a bridge across the route") == true
+  })
+}
+
 test "--check accepts a typed puzzle that the maker would find dull" with scenarios {
   with_tool(() => {
     write_file("ring.txt", ring)
@@ -394,6 +434,15 @@ const bad_files: List<(Text, Text)> = [
   ("No. 9\n1.....1\n.......\n.......\n.......\n.......\n.......\n1.....1\n", "no solution"),
   ("No. 244\n2..2..2\n.......\n3.2.3.2\n.......\n3..1...\n..2.3..\n1......\n", "no grade"),
   ("No. 10\n2.....2\n1......\n.......\n.......\n.......\n.......\n1.....2\n", "line 3"),
+  (
+    "No. 6\n1.2....\n.......\n..2...2\n.......\n1...3.2\n.......\n..1.2..\n",
+    "no grade: it has one solution, but it's beyond medium, and doesn't depend on keeping the map connected",
+  ),
+  (
+    "No. 7\n1......\n.......\n3.....1\n.......\n3.2....\n.......\n1......\n.......\n2.3...2\n",
+    "no grade: it has one solution, but the key's arguments can't work it out",
+  ),
+  ("No. 1\n2.....2\n.......\n.......\n.......\n.......\n.......\n.......\n\n.......\n", "line 10"),
 ]
 
 test "a refused file is named with its reason, and nothing is printed or written" with scenarios {
@@ -538,6 +587,16 @@ test "any other refusal comes before that of the same number" with scenarios {
     result = run_command("--from new.txt --last old.txt {options}")
     expect result.exit_code == code and result.stderr.contains(reason)
     expect not result.stderr.contains("same number")
+  })
+}
+
+test "too many starters for a key with a note on a crossing come before the same number"
+    with scenarios {
+  with_tool(() => {
+    write_file("new.txt", "No. 2\n3.4...3\n.......\n2.2.3..\n......2\n3...2..\n...1..2\n2.2..1.\n")
+    write_file("old.txt", two_islands)
+    result = run_command("--from new.txt --last old.txt --starters 12")
+    expect result.exit_code == 1 and result.stdout == "" and result.stderr.contains("at most 11,")
   })
 }
 
