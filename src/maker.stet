@@ -7,7 +7,7 @@ import ./network { Network, usual_island_count }
 import ./puzzle { Puzzle }
 import ./search { has_decoy }
 import ./short_key { max_notes }
-import ./solver { Attempt, Grade, Step, argued_lanes, note_count, solve, without_detours }
+import ./solver { Grade, Solver, Step, argued_lanes, note_count, solve, without_detours }
 
 // A network is replaced if this many tries for each island don't make it any better. Most puzzles
 // come from the first or second network.
@@ -65,7 +65,7 @@ fn lanes_too_easy(puzzle: Puzzle, grade_below: Grade) -> Int {
 }
 
 // A hard puzzle should need the cut-off argument in several places, and more on a larger map.
-fn cut_offs_amiss(sea: Sea, puzzle: Puzzle, finished: Attempt) -> Int {
+fn cut_offs_amiss(sea: Sea, puzzle: Puzzle, finished: Solver) -> Int {
   reworked = without_detours(puzzle, finished)
   steps = reworked.steps
   too_few = 2 + usual_island_count(sea) / 30 - argued_lanes(steps).size
@@ -79,8 +79,8 @@ fn Draft.of(take network: Network, grade: Grade) -> Draft {
   claim if result.flaws == flawless { deserves(result.network.sea, result.network.puzzle(), grade) }
 
   puzzle = network.puzzle()
-  attempt = solve(puzzle, grade)
-  open = attempt.bounds.open_lanes().map(lane => puzzle.lanes[lane].span(puzzle.sites))
+  solver = solve(puzzle, grade)
+  open = solver.bounds.open_lanes().map(lane => puzzle.lanes[lane].span(puzzle.sites))
   if not open.is_empty() {
     trouble = open.map(span => span.from) + open.map(span => span.to)
     return Draft { network, flaws: Flaws { open_lanes: open.size, dullness: 0 }, trouble }
@@ -89,7 +89,7 @@ fn Draft.of(take network: Network, grade: Grade) -> Draft {
   var dullness = match grade {
     :easy => 0
     :medium => lanes_too_easy(puzzle, :easy)
-    :hard => lanes_too_easy(puzzle, :medium) + cut_offs_amiss(network.sea, puzzle, attempt)
+    :hard => lanes_too_easy(puzzle, :medium) + cut_offs_amiss(network.sea, puzzle, solver)
   }
 
   // This is a search, so it's left until nothing else is wrong.

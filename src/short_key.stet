@@ -7,8 +7,7 @@ import ./puzzle { Puzzle }
 import ./reasoning { leads_to }
 import ./solution { is_solution, is_unsolvable }
 import ./solver {
-  Attempt, Reworked, Solver, Step, argued_lanes, indexes, max_trials, note_count, run,
-  without_detours,
+  Reworked, Solver, Step, argued_lanes, indexes, max_trials, note_count, run, without_detours,
 }
 
 // The key has room to explain this many cut-off arguments.
@@ -89,19 +88,19 @@ fn key_as_turned(puzzle: Puzzle, form: Int, edit trials: Int) -> Outcome {
   claim if result is :found(steps) { is_short_key(puzzle, steps) }
 
   if trials <= 0 { return :undecided }
-  attempt = run(puzzle, :hard, cut_off_lanes: reading_order(puzzle, form))
-  trials -= puzzle.lanes.size * note_count(attempt.steps)
-  if not attempt.is_finished() { return :not_found }
-  if has_too_many_vital(puzzle, argued_lanes(attempt.steps), edit trials) { return :not_found }
+  solver = run(puzzle, :hard, cut_off_lanes: reading_order(puzzle, form))
+  trials -= puzzle.lanes.size * note_count(solver.steps)
+  if not solver.is_finished() { return :not_found }
+  if has_too_many_vital(puzzle, argued_lanes(solver.steps), edit trials) { return :not_found }
 
-  key = without_detours(puzzle, attempt, trials)
+  key = without_detours(puzzle, solver, trials)
   trials = key.trials_left
   outcome_of(key)
 }
 
 // The solver's own key if it's short enough, or else that of another form. Those seven share as
 // many trials as it had.
-fn simplest_key(puzzle: Puzzle, finished: Attempt) -> Outcome {
+fn simplest_key(puzzle: Puzzle, finished: Solver) -> Outcome {
   proved require not is_unsolvable(puzzle) and solves(puzzle, finished.steps)
   claim if result is :found(steps) { is_short_key(puzzle, steps) }
   claim if outcome_of(without_detours(puzzle, finished)) is :found(steps) {
@@ -181,17 +180,17 @@ fn boldest_key(puzzle: Puzzle) -> List<Step>? {
   }
 }
 
-// `attempt` is how far the solver got with no note on a crossing. Those and other bold notes are
+// `solver` has got as far as it can with no note on a crossing. Those and other bold notes are
 // harder to see, so they're only used if simple ones won't do.
-pub fn find_short_key(puzzle: Puzzle, attempt: Attempt) -> Outcome {
+pub fn find_short_key(puzzle: Puzzle, solver: Solver) -> Outcome {
   proved require not is_unsolvable(puzzle)
-  proved require if attempt.is_finished() { solves(puzzle, attempt.steps) }
+  proved require if solver.is_finished() { solves(puzzle, solver.steps) }
   claim if result is :found(steps) { is_short_key(puzzle, steps) }
-  claim if attempt.is_finished() and outcome_of(without_detours(puzzle, attempt)) is :found(steps) {
+  claim if solver.is_finished() and outcome_of(without_detours(puzzle, solver)) is :found(steps) {
     result == :found(steps)
   }
 
-  outcome: Outcome = if attempt.is_finished() { simplest_key(puzzle, attempt) } else { :not_found }
+  outcome: Outcome = if solver.is_finished() { simplest_key(puzzle, solver) } else { :not_found }
   if outcome is :found(_) { return outcome }
   if boldest_key(puzzle) is some(steps) { :found(steps) } else { outcome }
 }

@@ -16,11 +16,7 @@ pub type Step =
   | build(lane: Size, count: Int)  // The lane has `count` bridges after this step.
   | rule_out(CutOff)
 
-// How far the solver got, and the steps that took it there.
-pub data Attempt { bounds: Bounds, steps: List<Step> }
-
-pub fn Attempt.is_finished(self) -> Bool { @bounds.fewest == @bounds.most }
-
+// How far the solver has got with a puzzle, and the steps that took it there.
 pub type Solver {
   grade: Grade,
   given: List<Int>,  // The bridges that are printed in each lane, or empty if there are none.
@@ -29,6 +25,8 @@ pub type Solver {
   // The islands to look at again. It's a stack, so that each step tends to be near the last one.
   pending: List<Size>,
 }
+
+pub fn Solver.is_finished(self) -> Bool { @bounds.fewest == @bounds.most }
 
 // A reader could have taken each step so far, and would now know just what the solver does.
 spec fn Solver.can_be_followed(self, puzzle: Puzzle) -> Bool {
@@ -196,8 +194,6 @@ pub spec fn Solver.awaits_note(self, puzzle: Puzzle) -> Bool {
     and every island, lanes in puzzle.lanes_at { @bounds.is_settled(puzzle, island, lanes) }
 }
 
-pub fn Solver.is_finished(self) -> Bool { @bounds.fewest == @bounds.most }
-
 // This and `follow` let a caller choose the notes.
 pub fn Solver.before_notes(puzzle: Puzzle) -> Solver {
   proved require not is_unsolvable(puzzle)
@@ -227,7 +223,7 @@ pub fn run(
   cut_off_lanes: [Size],
   given: [Int] = [],
   may_cross: Bool = false,
-) -> Attempt {
+) -> Solver {
   proved require grade.uses_cut_offs or cut_off_lanes.is_empty()
   proved require is_safe_to_give(puzzle, given)
   claim result.bounds.is_sound(puzzle)
@@ -246,20 +242,18 @@ pub fn run(
     solver.rule_out(puzzle, cut_off)
   }
 
-  prove if grade != :hard and solver.bounds.fewest != solver.bounds.most {
-    is_beyond(puzzle, grade, given)
-  } by {
+  prove if grade != :hard and not solver.is_finished() { is_beyond(puzzle, grade, given) } by {
     if not is_unsolvable(puzzle) { stall_is_real(puzzle, grade, solver.steps, given) }
   }
 
-  Attempt { bounds: take solver.bounds, steps: take solver.steps }
+  solver
 }
 
 pub fn indexes(count: Size) -> List<Size> { List.filled_by(count, index => Size(index)) }
 
 // Goes as far as the grade's arguments can, or until an island can't have its number. It starts
 // with the `given` bridges in each lane, which have to be part of every solution.
-pub fn solve(puzzle: Puzzle, grade: Grade, given: [Int] = [], may_cross: Bool = false) -> Attempt {
+pub fn solve(puzzle: Puzzle, grade: Grade, given: [Int] = [], may_cross: Bool = false) -> Solver {
   proved require is_safe_to_give(puzzle, given)
   claim result.bounds.is_sound(puzzle)
   claim leads_to(puzzle, grade, result.steps, result.bounds.fewest, given)
@@ -300,8 +294,8 @@ pub const max_trials = 1_000_000
 pub data Reworked { steps: List<Step>, is_done: Bool, vital_lanes: Int, trials_left: Int }
 
 // When the solver stalls it makes any cut-off argument that it can, and some lead nowhere. This
-// reworks the steps of a finished attempt, so that every lane that's argued about matters.
-pub fn without_detours(puzzle: Puzzle, finished: Attempt, trials: Int = max_trials) -> Reworked {
+// reworks the steps of a finished solver, so that every lane that's argued about matters.
+pub fn without_detours(puzzle: Puzzle, finished: Solver, trials: Int = max_trials) -> Reworked {
   claim every answer: List<Int> {
     if is_solution(puzzle, answer) and leads_to(puzzle, :hard, finished.steps, answer, given: []) {
       leads_to(puzzle, :hard, result.steps, answer, given: [])

@@ -4,15 +4,15 @@ import ./geometry { Sea }
 import ./network { Network }
 
 test "capacity alone solves a chain, working along it" {
-  attempt = solve(puzzle_of("1.3.4.2"), :easy)
-  expect attempt.is_finished()
-  expect attempt.steps == [:build(0, 1), :build(1, 2), :build(2, 2)]
+  solver = solve(puzzle_of("1.3.4.2"), :easy)
+  expect solver.is_finished()
+  expect solver.steps == [:build(0, 1), :build(1, 2), :build(2, 2)]
 }
 
 test "a puzzle with two solutions gets only the bridges that they share" {
-  attempt = solve(puzzle_of("3.3\n...\n3.3"), :hard)
-  expect not attempt.is_finished()
-  expect attempt.bounds.fewest == [1, 1, 1, 1] and attempt.bounds.most == [2, 2, 2, 2]
+  solver = solve(puzzle_of("3.3\n...\n3.3"), :hard)
+  expect not solver.is_finished()
+  expect solver.bounds.fewest == [1, 1, 1, 1] and solver.bounds.most == [2, 2, 2, 2]
 }
 
 test "a blocked crossing gets past a stall" {
@@ -33,14 +33,14 @@ test "a cut-off group gets past a stall that crossings don't" {
   puzzle = puzzle_of("1.1\n...\n2.2")
   expect not solve(puzzle, :medium).is_finished()
 
-  attempt = solve(puzzle, :hard)
-  expect attempt.is_finished() and attempt.bounds.fewest == [0, 1, 1, 1]
-  expect attempt.steps.has(:rule_out(CutOff { lane: 0, supposed: 1, group: [0, 1] }))
+  solver = solve(puzzle, :hard)
+  expect solver.is_finished() and solver.bounds.fewest == [0, 1, 1, 1]
+  expect solver.steps.has(:rule_out(CutOff { lane: 0, supposed: 1, group: [0, 1] }))
 }
 
 test "a given bridge gets past a stall, and may still get a second" {
-  attempt = solve(puzzle_of("1.1\n...\n2.2"), :easy, given: [0, 1, 0, 0])
-  expect attempt.is_finished() and attempt.bounds.fewest == [0, 1, 1, 1]
+  solver = solve(puzzle_of("1.1\n...\n2.2"), :easy, given: [0, 1, 0, 0])
+  expect solver.is_finished() and solver.bounds.fewest == [0, 1, 1, 1]
   expect solve(puzzle_of("2.2"), :easy, given: [1]).steps == [:build(0, 1), :build(0, 2)]
 }
 
