@@ -42,7 +42,7 @@ pub fn rough_puzzle(seed: Int) -> Puzzle {
 fn tree_puzzle(edit rng: Rng, sites: [Point]) -> Puzzle {
   bare = Puzzle(sites, sites.map(_ => 0))
   var counts = bare.counts, built = List<Size>(), pieces = List.filled_by(sites.size, i => i)
-  var order = List.filled_by(bare.lanes.size, i => Size(i))
+  var order = bare.lane_indexes()
   rng.shuffle(edit order)
   for index in order {
     lane = bare.lanes[index]

@@ -5,7 +5,7 @@ import ./puzzle { Puzzle }
 import ./reasoning { is_beyond, leads_to }
 import ./refusal { Refusal }
 import ./search { max_passes, search }
-import ./short_key { find_short_key, outcome_of }
+import ./key_search/short_key { find_short_key, outcome_of }
 import ./solution { follows_rules, is_decoy, is_solution, needs_connecting }
 import ./solver { Grade, Step, solve, without_detours }
 

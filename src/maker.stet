@@ -6,7 +6,7 @@ import ./graded { Graded }
 import ./network { Network, usual_island_count }
 import ./puzzle { Puzzle }
 import ./search { has_decoy }
-import ./short_key { max_notes }
+import ./key_search/short_key { max_notes }
 import ./solver { Grade, Solver, Step, argued_lanes, note_count, solve, without_detours }
 
 // A network is replaced if this many tries for each island don't make it any better. Most puzzles

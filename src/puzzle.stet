@@ -43,6 +43,8 @@ pub type Puzzle {
     }
   }
 
+pub fn Puzzle.lane_indexes(self) -> List<Size> { List.filled_by(@lanes.size, lane => Size(lane)) }
+
 spec fn is_lane(sites: [Point], lane: Lane) -> Bool {
   lane.from < sites.size and lane.to < sites.size and lane.span(sites).is_clear(sites)
 }

@@ -181,7 +181,8 @@ fn Solver.rule_out(edit self, puzzle: Puzzle, cut_off: CutOff) {
 }
 
 fn Solver.new(puzzle: Puzzle, grade: Grade, given: [Int]) -> Solver {
-  Solver { grade, given, bounds: Bounds(puzzle), pending: indexes(puzzle.sites.size).reversed() }
+  islands = List.filled_by(puzzle.sites.size, island => Size(island))
+  Solver { grade, given, bounds: Bounds(puzzle), pending: islands.reversed() }
 }
 
 // The puzzle has a solution, and the solver has built all that it can without another note.
@@ -249,8 +250,6 @@ pub fn run(
   solver
 }
 
-pub fn indexes(count: Size) -> List<Size> { List.filled_by(count, index => Size(index)) }
-
 // Goes as far as the grade's arguments can, or until an island can't have its number. It starts
 // with the `given` bridges in each lane, which have to be part of every solution.
 pub fn solve(puzzle: Puzzle, grade: Grade, given: [Int] = [], may_cross: Bool = false) -> Solver {
@@ -259,13 +258,8 @@ pub fn solve(puzzle: Puzzle, grade: Grade, given: [Int] = [], may_cross: Bool = 
   claim leads_to(puzzle, grade, result.steps, result.bounds.fewest, given)
   claim if grade != :hard and not result.is_finished() { is_beyond(puzzle, grade, given) }
 
-  run(
-    puzzle,
-    grade,
-    indexes(if grade.uses_cut_offs { puzzle.lanes.size } else { 0 }),
-    given,
-    may_cross,
-  )
+  cut_off_lanes: List<Size> = if grade.uses_cut_offs { puzzle.lane_indexes() } else { [] }
+  run(puzzle, grade, cut_off_lanes, given, may_cross)
 }
 
 pub fn note_count(steps: [Step]) -> Int { steps.count(step => step is :rule_out(_)) }

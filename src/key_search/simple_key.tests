@@ -1,5 +1,5 @@
-import ./diagrams { eight_forms, lattice_puzzle, puzzle_of }
-import ./solver { solve }
+import ../diagrams { eight_forms, lattice_puzzle }
+import ../solver { solve }
 
 fn notes_of(outcome: Outcome) -> Int? {
   if outcome is :found(steps) { note_count(steps) } else { none }
@@ -28,18 +28,4 @@ test "a form whose trials run out is undecided, unless it was sure to be too lon
   var few = Int(limit) % 4000, plenty = max_trials
   outcome = key_as_turned(puzzle, 1, edit few)
   expect outcome == :undecided or outcome == key_as_turned(puzzle, 1, edit plenty)
-}
-
-test "bolder notes find a key of six, where the solver's own has more than ten" {
-  puzzle = puzzle_of("1.1.2.2.2\n.\n3...2.2..\n.\n2...3.2.2\n.\n....2.1.1")
-  expect outcome_of(without_detours(puzzle, solve(puzzle, :hard))) == :not_found
-  expect boldest_key(puzzle).map(steps => note_count(steps)) == 6
-}
-
-test "bolder notes find a key of the same length for each of a puzzle's forms" {
-  puzzle = lattice_puzzle(each(0..100))
-  if not solve(puzzle, :hard).is_finished() { return }
-
-  lengths = eight_forms(puzzle).map(form => boldest_key(form).map(steps => note_count(steps)))
-  expect lengths == List.filled(8, lengths[0])
 }

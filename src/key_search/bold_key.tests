@@ -1,0 +1,17 @@
+import ../diagrams { eight_forms, lattice_puzzle, puzzle_of }
+import ../solver { solve, without_detours }
+import ./short_key { outcome_of }
+
+test "bolder notes find a key of six, where the solver's own has more than ten" {
+  puzzle = puzzle_of("1.1.2.2.2\n.\n3...2.2..\n.\n2...3.2.2\n.\n....2.1.1")
+  expect outcome_of(without_detours(puzzle, solve(puzzle, :hard))) == :not_found
+  expect boldest_key(puzzle).map(steps => note_count(steps)) == 6
+}
+
+test "bolder notes find a key of the same length for each of a puzzle's forms" {
+  puzzle = lattice_puzzle(each(0..100))
+  if not solve(puzzle, :hard).is_finished() { return }
+
+  lengths = eight_forms(puzzle).map(form => boldest_key(form).map(steps => note_count(steps)))
+  expect lengths == List.filled(8, lengths[0])
+}
