@@ -1,13 +1,14 @@
 // A puzzle that's fit to print. The pages take nothing else, so these claims hold for every
 // puzzle that reaches them, however it was made.
 import ./bounds { Bounds }
+import ./key_search/detours { own_key }
+import ./key_search/short_key { find_short_key }
 import ./puzzle { Puzzle }
 import ./reasoning { is_beyond, leads_to }
 import ./refusal { Refusal }
 import ./search { max_passes, search }
-import ./key_search/short_key { find_short_key, outcome_of }
 import ./solution { follows_rules, is_decoy, is_solution, needs_connecting }
-import ./solver { Grade, Step, solve, without_detours }
+import ./solver { Grade, Step, solve }
 
 pub type Graded {
   pub readonly puzzle: Puzzle,
@@ -44,10 +45,8 @@ pub fn Graded.of(puzzle: Puzzle, passes: Int = max_passes) -> Graded {
   claim if succeeds { result.puzzle == puzzle }
 
   // Another key is only looked for if the solver's own won't do.
-  claim if succeeds and result.grade == :hard and not stalls(puzzle, :hard) {
-    if outcome_of(without_detours(puzzle, solve(puzzle, :hard))) is :found(steps) {
-      result.steps == steps
-    }
+  claim if succeeds and result.grade == :hard {
+    if own_key(puzzle) is some(key) and key.outcome() is :found(steps) { result.steps == steps }
   }
 
   grade = lowest_possible_grade(puzzle)

@@ -137,8 +137,7 @@ test "a shorter key is found, if the solver's own has eleven notes" {
     .1.....1.1
     ...2.2....
     """
-  expect note_count(without_detours(puzzle_of(diagram), solve(puzzle_of(diagram), :hard)).steps)
-    == 11
+  expect own_key(puzzle_of(diagram)).map(key => note_count(key.steps)) == 11
   expect notes_in(diagram) <= 10
 }
 

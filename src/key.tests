@@ -1,12 +1,13 @@
 // These tests play the key as a reader would, from nothing but its SVG.
 import ./diagrams { lattice_puzzle, puzzle_of, rough_puzzle }
+import ./key_search/detours { own_key }
 import ./maker
 import ./model { Cell, Paper }
 import ./reading {
   attribute, between, elements, int, labels, nearest_cell, printed_bridges, printed_islands,
   printed_number, printed_order, words,
 }
-import ./solver { Grade, solve, without_detours }
+import ./solver { Grade }
 
 type SmallSide = Int where 7 <= it <= 12
 
@@ -175,8 +176,7 @@ test "a note that depends on a crossing names the route that's crossed" {
 test "a key that took a longer search can be followed, with any notes on crossings" {
   puzzle = lattice_puzzle(each(0..500), share: each(0.55, 0.8))
   graded = Graded.of(puzzle) catch _ { return }
-  own = solve(puzzle, :hard)
-  if own.is_finished() and without_detours(puzzle, own).steps == graded.steps { return }
+  if own_key(puzzle)?.steps == graded.steps { return }
 
   svg = typed_key(graded)
   expect elements(svg, "note").size <= 11

@@ -3,11 +3,12 @@
 import random { Rng }
 import ./geometry { Point, Sea }
 import ./graded { Graded }
+import ./key_search/detours { max_trials, own_key, without_detours }
+import ./key_search/short_key { max_notes }
 import ./network { Network, usual_island_count }
 import ./puzzle { Puzzle }
 import ./search { has_decoy }
-import ./key_search/short_key { max_notes }
-import ./solver { Grade, Solver, Step, argued_lanes, note_count, solve, without_detours }
+import ./solver { Grade, Solver, Step, argued_lanes, note_count, solve }
 
 // A network is replaced if this many tries for each island don't make it any better. Most puzzles
 // come from the first or second network.
@@ -48,9 +49,9 @@ spec fn deserves(sea: Sea, puzzle: Puzzle, grade: Grade) -> Bool {
     :easy => true
     :medium => leaves_a_third(puzzle, :easy)
     :hard => leaves_a_third(puzzle, :medium)
-      and solve(puzzle, :hard).is_finished()
-      and without_detours(puzzle, solve(puzzle, :hard)).is_done
-      and has_right_notes(sea, without_detours(puzzle, solve(puzzle, :hard)).steps)
+      and own_key(puzzle) is some(key)
+      and key.is_done
+      and has_right_notes(sea, key.steps)
   }
 }
 
@@ -66,7 +67,8 @@ fn lanes_too_easy(puzzle: Puzzle, grade_below: Grade) -> Int {
 
 // A hard puzzle should need the cut-off argument in several places, and more on a larger map.
 fn cut_offs_amiss(sea: Sea, puzzle: Puzzle, finished: Solver) -> Int {
-  reworked = without_detours(puzzle, finished)
+  var trials = max_trials
+  reworked = without_detours(puzzle, finished, edit trials)
   steps = reworked.steps
   too_few = 2 + usual_island_count(sea) / 30 - argued_lanes(steps).size
   too_many = note_count(steps) - max_notes

@@ -3,7 +3,7 @@ import ./bounds { Bounds, stays_settled }
 import ./cut_off { CutOff, simplest_cut_off }
 import ./puzzle { Puzzle }
 import ./reasoning { is_beyond, is_workable, leads_to, marks_after, stall_is_real }
-import ./solution { has_bridges, is_safe_to_give, is_solution, is_unsolvable }
+import ./solution { has_bridges, is_safe_to_give, is_unsolvable }
 
 // Each grade allows the arguments of those before it, and one more. Easy has only capacity.
 pub table Grade | label: Str | uses_crossings: Bool | uses_cut_offs: Bool {
@@ -27,6 +27,8 @@ pub type Solver {
 }
 
 pub fn Solver.is_finished(self) -> Bool { @bounds.fewest == @bounds.most }
+
+pub fn Solver.into_steps(take self) -> List<Step> { take @steps }
 
 // A reader could have taken each step so far, and would now know just what the solver does.
 spec fn Solver.can_be_followed(self, puzzle: Puzzle) -> Bool {
@@ -277,37 +279,4 @@ pub fn argued_lanes(steps: [Step]) -> List<Size> {
   }
 
   lanes
-}
-
-// Each note can take a trial of every lane that may be argued about. This many trials take about
-// two seconds on the largest map, and are only needed if the solver argued about some 100 lanes.
-pub const max_trials = 1_000_000
-
-// `is_done` is false if the trials ran out, so that some detours may be left. `vital_lanes` counts
-// those that the solver stalled without. It would stall with fewer lanes too, so their notes stay.
-pub data Reworked { steps: List<Step>, is_done: Bool, vital_lanes: Int, trials_left: Int }
-
-// When the solver stalls it makes any cut-off argument that it can, and some lead nowhere. This
-// reworks the steps of a finished solver, so that every lane that's argued about matters.
-pub fn without_detours(puzzle: Puzzle, finished: Solver, trials: Int = max_trials) -> Reworked {
-  claim every answer: List<Int> {
-    if is_solution(puzzle, answer) and leads_to(puzzle, :hard, finished.steps, answer, given: []) {
-      leads_to(puzzle, :hard, result.steps, answer, given: [])
-    }
-  }
-
-  var steps = finished.steps, trials_left = trials, vital_lanes = 0
-  for lane in argued_lanes(finished.steps).reversed() {
-    lanes = argued_lanes(steps)
-    if not lanes.has(lane) { continue }
-    if trials_left <= 0 {
-      return Reworked { steps, is_done: false, vital_lanes, trials_left }
-    }
-
-    shorter = run(puzzle, :hard, cut_off_lanes: lanes.filter(other => other != lane))
-    trials_left -= lanes.size * note_count(shorter.steps)
-    if shorter.is_finished() { steps = take shorter.steps } else { vital_lanes += 1 }
-  }
-
-  Reworked { steps, is_done: true, vital_lanes, trials_left }
 }

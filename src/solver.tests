@@ -1,7 +1,4 @@
-import random
 import ./diagrams { puzzle_of, rough_puzzle }
-import ./geometry { Sea }
-import ./network { Network }
 
 test "capacity alone solves a chain, working along it" {
   solver = solve(puzzle_of("1.3.4.2"), :easy)
@@ -51,29 +48,4 @@ test "the solver stops at an island that can't have its number" {
 test "numbers that contradict each other never overfill a lane" (seed: u32, grade: Grade) {
   bounds = solve(rough_puzzle(seed), grade).bounds
   for lane, fewest in bounds.fewest { expect 0 <= fewest <= bounds.most[lane] <= 2 }
-}
-
-test "reworking the steps stops when its trials run out" {
-  puzzle = puzzle_of("1.2.3.2\n.......\n1.2.3.2\n.......\n1.2.2.2\n.......\n2..3..2")
-  finished = solve(puzzle, :hard)
-  expect not without_detours(puzzle, finished, trials: 1).is_done
-  expect without_detours(puzzle, finished).is_done
-}
-
-test "a lane that's counted as vital keeps its note, however early the trials run out" (
-  seed: u32,
-  trials: u8,
-) {
-  var rng = random.new(seed)
-  puzzle = Network.grow(edit rng, Sea { width: 9, height: 9 }).puzzle()
-  finished = solve(puzzle, :hard)
-  if not finished.is_finished() { return }
-
-  whole = without_detours(puzzle, finished)
-  part = without_detours(puzzle, finished, trials)
-  expect part.vital_lanes <= whole.vital_lanes
-    and whole.vital_lanes == argued_lanes(whole.steps).size
-  if part.is_done {
-    expect part.steps == whole.steps and part.vital_lanes == whole.vital_lanes
-  }
 }

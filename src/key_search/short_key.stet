@@ -3,8 +3,9 @@
 import ../puzzle { Puzzle }
 import ../reasoning { leads_to }
 import ../solution { is_solution, is_unsolvable }
-import ../solver { Reworked, Solver, Step, note_count, without_detours }
+import ../solver { Solver, Step, solve }
 import ./bold_key { boldest_key }
+import ./detours { own_key }
 import ./simple_key { simplest_key }
 
 // The key has room to explain this many cut-off arguments.
@@ -23,19 +24,13 @@ pub spec fn is_short_key(puzzle: Puzzle, steps: [Step]) -> Bool {
   solves(puzzle, steps) and steps.count(step => step is :rule_out(_)) <= 10
 }
 
-pub fn outcome_of(key: Reworked) -> Outcome {
-  notes = if key.is_done { note_count(key.steps) } else { key.vital_lanes }
-  if notes > max_notes { return :not_found }
-  if key.is_done { :found(key.steps) } else { :undecided }
-}
-
 // `solver` has got as far as it can with no note on a crossing. Those and other bold notes are
 // harder to see, so they're only used if simple ones won't do.
 pub fn find_short_key(puzzle: Puzzle, solver: Solver) -> Outcome {
-  proved require not is_unsolvable(puzzle)
+  proved require not is_unsolvable(puzzle) and solver == solve(puzzle, :hard)
   proved require if solver.is_finished() { solves(puzzle, solver.steps) }
   claim if result is :found(steps) { is_short_key(puzzle, steps) }
-  claim if solver.is_finished() and outcome_of(without_detours(puzzle, solver)) is :found(steps) {
+  claim if own_key(puzzle) is some(key) and key.outcome() is :found(steps) {
     result == :found(steps)
   }
 

@@ -1,5 +1,4 @@
 import ../diagrams { eight_forms, lattice_puzzle }
-import ../solver { solve }
 
 fn notes_of(outcome: Outcome) -> Int? {
   if outcome is :found(steps) { note_count(steps) } else { none }
@@ -12,7 +11,8 @@ test "the keys that are tried are those that the solver gives the puzzle's eight
   var trials = max_trials
   tried = List.filled_by(form_count, form => notes_of(key_as_turned(puzzle, form, edit trials)))
   own = eight_forms(puzzle).map(form => {
-    notes_of(outcome_of(without_detours(form, solve(form, :hard))))
+    key = own_key(form) else panic("the solver finishes every form of a puzzle, or none")
+    notes_of(key.outcome())
   })
 
   expect tried.sorted_by(notes => notes else 0) == own.sorted_by(notes => notes else 0)
