@@ -7,8 +7,8 @@ import ./puzzle { Puzzle }
 import ./reasoning { is_beyond, leads_to }
 import ./refusal { Refusal }
 import ./search { max_passes, search }
-import ./solution { follows_rules, is_decoy, is_solution, needs_connecting }
-import ./solver { Grade, Step, solve }
+import ./solution { follows_rules, is_decoy, is_only_solution, is_solution, needs_connecting }
+import ./solver { Grade, Solver, Step, solve, stalls }
 
 pub type Graded {
   pub readonly puzzle: Puzzle,
@@ -31,14 +31,6 @@ pub type Graded {
   claim if @grade == :hard { needs_connecting(@puzzle, given: []) }
   claim if @grade == :hard { @steps.count(step => step is :rule_out(_)) <= 10 }
 
-fn stalls(puzzle: Puzzle, grade: Grade) -> Bool { not solve(puzzle, grade).is_finished() }
-
-fn lowest_possible_grade(puzzle: Puzzle) -> Grade {
-  if not stalls(puzzle, :easy) { return :easy }
-  if not stalls(puzzle, :medium) { return :medium }
-  :hard
-}
-
 // Fails with a Refusal if the puzzle isn't fit to print. `passes` limits any search that it takes.
 pub fn Graded.of(puzzle: Puzzle, passes: Int = max_passes) -> Graded {
   claim if fails refusal { refusal.is_true_of(puzzle) }
@@ -49,35 +41,86 @@ pub fn Graded.of(puzzle: Puzzle, passes: Int = max_passes) -> Graded {
     if own_key(puzzle) is some(key) and key.outcome() is :found(steps) { result.steps == steps }
   }
 
-  grade = lowest_possible_grade(puzzle)
-  attempt = solve(puzzle, grade)
-  furthest = if attempt.is_finished() { attempt } else { solve(puzzle, :hard, may_cross: true) }
-  if not furthest.is_finished() { fail reason_for_stall(puzzle, attempt.bounds, passes) }
-  answer = furthest.bounds.fewest
-  if not follows_rules(puzzle, answer) { fail Refusal.no_solution }
-
-  if grade != :hard {
-    return Graded { puzzle, grade, answer, steps: attempt.steps }
+  for grade in [Grade.easy, Grade.medium] {
+    solver = solve(puzzle, grade)
+    if solver.is_finished() {
+      return Graded { puzzle, grade, answer: answer_of(puzzle, solver), steps: solver.into_steps() }
+    }
   }
 
-  key = find_short_key(puzzle, attempt)
-  if key is :not_found { fail Refusal.no_grade(:no_short_key) }
+  Graded.hard(puzzle, passes)
+}
+
+// Judges a puzzle that's beyond medium. It needs one solution, a short key and a decoy, and is
+// refused for the first of those that it's known to lack. Only then is it `undecided`.
+fn Graded.hard(puzzle: Puzzle, passes: Int) -> Graded {
+  proved require stalls(puzzle, :easy) and is_beyond(puzzle, :easy, given: [])
+  proved require stalls(puzzle, :medium) and is_beyond(puzzle, :medium, given: [])
+  claim if fails refusal { refusal.is_true_of(puzzle) }
+  claim if succeeds { result.puzzle == puzzle and result.grade == :hard }
+  claim if succeeds and own_key(puzzle) is some(key) and key.outcome() is :found(steps) {
+    result.steps == steps
+  }
+
+  solver = solve(puzzle, :hard)
+  answer = hard_answer(puzzle, solver, passes)
+  match find_short_key(puzzle, solver) {
+    :found(steps) => {
+      expect_decoy(puzzle, passes)
+      Graded { puzzle, grade: :hard, answer, steps }
+    }
+    :not_found => fail Refusal.no_grade(:no_short_key)
+    :undecided => {
+      expect_decoy(puzzle, passes)
+      fail Refusal.undecided
+    }
+  }
+}
+
+// The solver never rules out a solution, so if what it ends with isn't one, there's none.
+fn answer_of(puzzle: Puzzle, finished: Solver) -> List<Int> {
+  proved require finished.is_finished() and finished.bounds.is_sound(puzzle)
+  claim if fails refusal { refusal.is_true_of(puzzle) }
+  claim if succeeds {
+    result == finished.bounds.fewest and is_only_solution(puzzle, result)
+  }
+
+  if not follows_rules(puzzle, finished.bounds.fewest) { fail Refusal.no_solution }
+  finished.bounds.fewest
+}
+
+// `solver` has gone as far as it can with no note on a crossing. This tries those if it has to.
+fn hard_answer(puzzle: Puzzle, solver: Solver, passes: Int) -> List<Int> {
+  proved require solver.bounds.is_sound(puzzle) and is_beyond(puzzle, :medium, given: [])
+  claim if fails refusal { refusal.is_true_of(puzzle) }
+  claim if succeeds { is_only_solution(puzzle, result) }
+
+  if solver.is_finished() { return answer_of(puzzle, solver) }
+  with_crossings = solve(puzzle, :hard, may_cross: true)
+  if with_crossings.is_finished() { return answer_of(puzzle, with_crossings) }
+
+  // Either solver's bounds hold every solution. But where the search starts decides which islands
+  // `several solutions` names, and which files are undecided, so the other's would change messages.
+  fail reason_for_stall(puzzle, solver.bounds, passes)
+}
+
+fn expect_decoy(puzzle: Puzzle, passes: Int) {
+  claim if succeeds { needs_connecting(puzzle, given: []) }
 
   var passes_left = passes
   decoys = search(puzzle, :decoys, Bounds(puzzle), edit passes_left)
-  if decoys.found.is_empty() and decoys.is_all { fail Refusal.no_grade(:no_decoy) }
-  if decoys.found.is_empty() { fail Refusal.undecided }
-  :found(steps) = key else fail Refusal.undecided
-  prove is_decoy(puzzle, decoys.found[0])
+  if decoys.found.is_empty() {
+    fail if decoys.is_all { Refusal.no_grade(:no_decoy) } else { Refusal.undecided }
+  }
 
-  Graded { puzzle, grade, answer, steps }
+  prove is_decoy(puzzle, decoys.found[0])
 }
 
 // Why a puzzle is refused, when all of the solver's arguments stall. It searches within `bounds`.
 fn reason_for_stall(puzzle: Puzzle, bounds: Bounds, passes: Int) -> Refusal {
   proved require bounds.is_sound(puzzle)
     and is_beyond(puzzle, :medium, given: [])
-    and not solve(puzzle, :hard, may_cross: true).is_finished()
+    and stalls(puzzle, :hard)
   claim result.is_true_of(puzzle)
 
   var passes_left = passes

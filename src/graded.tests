@@ -122,6 +122,9 @@ test "a key may have one note or ten, but not eleven" {
     .................1.1.....
     """
   expect grade_of(eleven) fails :no_grade(:no_short_key)
+
+  // That reason wins, whatever the search for a decoy would say.
+  expect Graded.of(puzzle_of(eleven), passes: 0) fails :no_grade(:no_short_key)
 }
 
 test "a shorter key is found, if the solver's own has eleven notes" {

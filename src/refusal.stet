@@ -4,7 +4,7 @@ import ./notes { name }
 import ./puzzle { Puzzle }
 import ./reasoning { is_beyond }
 import ./solution { is_only_solution, is_solution, is_unsolvable, needs_connecting }
-import ./solver { solve }
+import ./solver { stalls }
 
 pub type Refusal =
   | no_solution
@@ -27,7 +27,7 @@ pub spec fn Refusal.is_true_of(self, puzzle: Puzzle) -> Bool {
     }
     :no_grade(misfit) => (any answer: List<Int> { is_only_solution(puzzle, answer) })
       and is_beyond(puzzle, :medium, given: [])
-      and (if misfit == :solver_stalls { not solve(puzzle, :hard, may_cross: true).is_finished() })
+      and (if misfit == :solver_stalls { stalls(puzzle, :hard) })
       and (if misfit == :no_decoy { not needs_connecting(puzzle, given: []) })
     :undecided => true
   }

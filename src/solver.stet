@@ -264,6 +264,12 @@ pub fn solve(puzzle: Puzzle, grade: Grade, given: [Int] = [], may_cross: Bool = 
   run(puzzle, grade, cut_off_lanes, given, may_cross)
 }
 
+// The solver can't finish with all of the grade's arguments. For hard, those include notes on
+// crossings.
+pub fn stalls(puzzle: Puzzle, grade: Grade) -> Bool {
+  not solve(puzzle, grade, may_cross: grade == :hard).is_finished()
+}
+
 pub fn note_count(steps: [Step]) -> Int { steps.count(step => step is :rule_out(_)) }
 
 // The lanes that the steps make a cut-off argument about.
