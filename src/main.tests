@@ -4,6 +4,7 @@ import ./model { Paper }
 import ./reading {
   between, elements, maps, numbered_bridges, printed_bridges, printed_islands, words,
 }
+import ./solver { Grade }
 
 type SmallSide = Int where 7 <= it <= 12
 
