@@ -31,6 +31,23 @@ pub type Graded {
   claim if @grade == :hard { needs_connecting(@puzzle, given: []) }
   claim if @grade == :hard { @steps.count(step => step is :rule_out(_)) <= 10 }
 
+// The key numbers the steps that build, from 1. This has each step's number, which for a note is
+// that of the next bridge.
+pub fn Graded.step_numbers(self) -> List<Int> {
+  claim result.size == @steps.size
+  claim every at, number in result {
+    number == 1 + @steps[..at].count(step => step is :build(_, _))
+  }
+
+  var numbers = List<Int>(), next = 1
+  for step in @steps {
+    numbers.push(next)
+    if step is :build(_, _) { next += 1 }
+  }
+
+  numbers
+}
+
 // Fails with a Refusal if the puzzle isn't fit to print. `passes` limits any search that it takes.
 pub fn Graded.of(puzzle: Puzzle, passes: Int = max_passes) -> Graded {
   claim if fails refusal { refusal.is_true_of(puzzle) }

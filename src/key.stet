@@ -10,13 +10,10 @@ const noted_badge_color = "#c2410c"
 
 // For each lane, the numbers of the steps that built in it. A double bridge has two numbers if its
 // second bridge can't be worked out until later.
-fn step_numbers(graded: Graded) -> List<List<Int>> {
-  var numbers = List.filled(graded.puzzle.lanes.size, List<Int>()), built = 0
-  for step in graded.steps {
-    if step is :build(lane, _) {
-      built += 1
-      numbers[lane].push(built)
-    }
+fn numbers_by_lane(graded: Graded) -> List<List<Int>> {
+  var numbers = List.filled(graded.puzzle.lanes.size, List<Int>())
+  for at, number in graded.step_numbers() {
+    if graded.steps[at] is :build(lane, _) { numbers[lane].push(number) }
   }
 
   numbers
@@ -72,7 +69,7 @@ pub fn footer(lines: [Text]) -> Html {
 
 pub fn key_page(heading: Heading, sea: Sea, graded: Graded) -> Text {
   puzzle = graded.puzzle
-  numbers = step_numbers(graded)
+  numbers = numbers_by_lane(graded)
   notes = notes_for(graded)
   var map: Html = if notes.is_empty() { "" } else { coordinates(sea) }
   for index, lane in puzzle.lanes {

@@ -58,12 +58,10 @@ fn explain(graded: Graded, cut_off: CutOff) -> Text {
 }
 
 pub fn notes_for(graded: Graded) -> List<Note> {
-  var notes = List<Note>(), built = 0
-  for step in graded.steps {
-    match step {
-      :build(_, _) => built += 1
-      :rule_out(cut_off) => notes.push(Note { before: built + 1, text: explain(graded, cut_off) })
-    }
+  var notes = List<Note>()
+  for at, number in graded.step_numbers() {
+    :rule_out(cut_off) = graded.steps[at] else continue
+    notes.push(Note { before: number, text: explain(graded, cut_off) })
   }
 
   notes

@@ -31,21 +31,20 @@ pub fn given_bridges(graded: Graded, count: Int) -> List<Int> {
   claim any done: Int { are_numbered(graded, count, result, done) }
   claim result.size == graded.answer.size and has_bridges(graded.answer, result)
 
-  var bridges = List.filled(graded.puzzle.lanes.size, 0), number = 0
-  for done, step in graded.steps {
-    invariant number == graded.steps[..done].count(earlier => earlier is :build(_, _)) <= count
+  var bridges = List.filled(graded.puzzle.lanes.size, 0)
+  for done, number in graded.step_numbers() {
+    invariant graded.steps[..done].count(earlier => earlier is :build(_, _)) <= count
     invariant bridges
       == marks_after(graded.puzzle, graded.grade, graded.steps[..done], given: []).drawn
 
     proof starts_workably(graded.puzzle, graded.grade, graded.steps, done + 1)
-    :build(lane, built) = step else continue
-    if number == count {
+    :build(lane, built) = graded.steps[done] else continue
+    if number > count {
       proof never_guesses(graded.puzzle, graded.grade, graded.steps[..done], graded.answer, [])
       prove are_numbered(graded, count, bridges, done)
       return bridges
     }
 
-    number += 1
     bridges[lane] = built
   }
 
