@@ -1,9 +1,13 @@
 // Lets tests write a puzzle as a picture, and copy one onto the model's paper.
 import random { Rng }
 import ./geometry { Point, Sea }
+import ./graded { Graded }
+import ./issue { Issue }
+import ./maker
 import ./model { Cell, Paper }
 import ./network { Network }
 import ./puzzle { Puzzle }
+import ./solver { Grade }
 
 // Each digit is an island, and any other character is sea.
 pub fn puzzle_of(diagram: Str) -> Puzzle {
@@ -17,6 +21,15 @@ pub fn puzzle_of(diagram: Str) -> Puzzle {
   }
 
   Puzzle(sites, counts)
+}
+
+pub fn made_issue(seed: Size, sea: Sea, grade: Grade) -> Issue {
+  Issue { number: seed, sea, graded: maker.make(seed, sea, grade) }
+}
+
+// An issue for tests of a page's frame, whose own islands aren't drawn.
+pub fn any_issue(number: Size, sea: Sea) -> Issue {
+  Issue { number, sea, graded: Graded.of(puzzle_of("1.1")) }
 }
 
 // A puzzle such as a person might type: a small network's, in which up to two bridges that needn't

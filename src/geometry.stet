@@ -3,6 +3,11 @@
 // x counts columns from the left, and y counts rows from the top.
 pub data Point { x: Int, y: Int }
 
+pub fn column_name(x: Int) -> Text { "{Char(u8(Int('A') + x))}" }
+
+// What notes and messages call the cell, such as C12.
+pub fn Point.name(self) -> Text { "{column_name(@x)}{@y + 1}" }
+
 // The stretch of sea from one point to another. A bridge's span always runs right or down.
 pub data Span { from: Point, to: Point }
 

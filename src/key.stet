@@ -1,9 +1,10 @@
 // The key's page: the solution, with its bridges numbered in the order that the solver built them.
 import markup
-import ./geometry { Point, Sea, Span }
+import ./geometry { Sea, Span, column_name }
 import ./graded { Graded }
-import ./notes { Note, column_name, notes_for }
-import ./page { Heading, cell }
+import ./issue { Issue }
+import ./notes { Note, notes_for }
+import ./page { cell }
 
 const badge_color = "#1f7396"
 const noted_badge_color = "#c2410c"
@@ -60,18 +61,20 @@ fn length_of(line: Str) -> Int { line.size + line.bytes.count(byte => byte is 'A
 // A line of this length fits at the usual size. Only a note on a crossing can be longer.
 const usual_line_length = 130
 
-pub fn footer(lines: [Text]) -> Html {
+// The lines below the map, which are all set smaller if one is too long.
+pub fn solution_footer(lines: [Text]) -> Html {
   longest = lines.map(line => length_of(line)).max() else 0
   size = 310 * usual_line_length / max(longest, usual_line_length)  // In hundredths.
 
   page.footer("Solution", lines, F64(size) / 100.0)
 }
 
-pub fn key_page(heading: Heading, sea: Sea, graded: Graded) -> Text {
+pub fn key_page(title: Str, issue: Issue) -> Text {
+  graded = issue.graded
   puzzle = graded.puzzle
   numbers = numbers_by_lane(graded)
   notes = notes_for(graded)
-  var map: Html = if notes.is_empty() { "" } else { coordinates(sea) }
+  var map: Html = if notes.is_empty() { "" } else { coordinates(issue.sea) }
   for index, lane in puzzle.lanes {
     span = lane.span(puzzle.sites)
     map.add(page.bridges(span, graded.answer[index]))
@@ -83,5 +86,5 @@ pub fn key_page(heading: Heading, sea: Sea, graded: Graded) -> Text {
   var lines: List<Text> = [legend]
   for note in notes { lines.push("Before {note.before}: {note.text}.") }
 
-  page.sheet(heading, "Key · {graded.grade.label}", sea, map, footer(lines))
+  page.sheet(title, "Key · {graded.grade.label}", issue, map, solution_footer(lines))
 }

@@ -1,7 +1,6 @@
 // These tests play the key as a reader would, from nothing but its SVG.
-import ./diagrams { lattice_puzzle, puzzle_of, rough_puzzle }
+import ./diagrams { lattice_puzzle, made_issue, puzzle_of, rough_puzzle }
 import ./key_search/detours { own_key }
-import ./maker
 import ./model { Cell, Paper }
 import ./reading {
   attribute, between, elements, int, labels, nearest_cell, printed_bridges, printed_islands,
@@ -11,8 +10,8 @@ import ./solver { Grade }
 
 type SmallSide = Int where 7 <= it <= 12
 
-fn key_for(seed: Int, sea: Sea, grade: Grade) -> Text {
-  svg = key_page(Heading { title: "Bridges", seed }, sea, maker.make(seed, sea, grade))
+fn key_for(seed: Size, sea: Sea, grade: Grade) -> Text {
+  svg = key_page("Bridges", made_issue(seed, sea, grade))
   expect not svg.contains("cross")  // A made puzzle never needs a note on a crossing.
   svg
 }
@@ -157,12 +156,12 @@ test "a key with notes has a letter for each column, and a number for each row" 
 
 test "the key of a typed puzzle can be followed, whatever the maker would think of it" {
   graded = Graded.of(rough_puzzle(each(0..1000))) catch _ { return }
-  sea = Sea { width: 7, height: 8 }
-  expect_workable(key_page(Heading { title: "Bridges", seed: 1 }, sea, graded), graded.grade)
+  issue = Issue { number: 1, sea: Sea { width: 7, height: 8 }, graded }
+  expect_workable(key_page("Bridges", issue), graded.grade)
 }
 
 fn typed_key(graded: Graded) -> Text {
-  key_page(Heading { title: "Bridges", seed: 1 }, Sea { width: 11, height: 9 }, graded)
+  key_page("Bridges", Issue { number: 1, sea: Sea { width: 11, height: 9 }, graded })
 }
 
 test "a note that depends on a crossing names the route that's crossed" {

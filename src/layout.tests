@@ -1,12 +1,11 @@
 // These tests measure what's drawn, and check that it's on the page and that nothing covers it.
-import ./diagrams { puzzle_of }
+import ./diagrams { any_issue, made_issue, puzzle_of }
 import ./geometry { Sea, Side }
 import ./graded { Graded }
 import ./issue { Issue }
 import ./key { key_page }
 import ./lettering { text_width }
-import ./maker
-import ./page { Heading, puzzle_page, sheet }
+import ./page { puzzle_page, sheet }
 import ./reading { attribute, between, elements, float, labels, maps, position, words }
 import ./solver { Grade }
 
@@ -141,10 +140,9 @@ fn expect_map_in_order(svg: Str) {
 
 // Returns the key.
 fn expect_pages_in_order(seed: Size, sea: Sea, grade: Grade) -> Text {
-  heading = Heading { title: "Bridges", seed }
-  graded = maker.make(seed, sea, grade)
-  key = key_page(heading, sea, graded)
-  for svg in [puzzle_page(heading.title, Issue { number: seed, sea, graded }), key] {
+  issue = made_issue(seed, sea, grade)
+  key = key_page("Bridges", issue)
+  for svg in [puzzle_page("Bridges", issue), key] {
     expect_page_in_order(svg)
     expect_map_in_order(svg)
   }
@@ -153,12 +151,11 @@ fn expect_pages_in_order(seed: Size, sea: Sea, grade: Grade) -> Text {
 }
 
 test "a map of any size lies between the heading and the footer" {
-  heading = Heading { title: "Bridges", seed: 1 << 56 }
   for width in 7..=26 {
     for height in 7..=26 {
-      sea = Sea { width: Side(width), height: Side(height) }
+      issue = any_issue(1 << 56, Sea { width: Side(width), height: Side(height) })
       expect_page_in_order(
-        sheet(heading, "Key · Medium", sea, "", page.footer("Solution", [], 3.0))
+        sheet("Bridges", "Key · Medium", issue, "", page.footer("Solution", [], 3.0))
       )
     }
   }

@@ -8,7 +8,7 @@ import ./issue { Issue }
 import ./key
 import ./maker { NoPuzzleFound }
 import ./options { Options, Output }
-import ./page { Heading }
+import ./page
 import ./starters { TooManyStarters, expect_room, given_bridges, is_unspoiled }
 
 // A random seed is kept short, since it's printed as the puzzle's number.
@@ -64,8 +64,7 @@ fn Contents.text(self, output: Output) -> Text {
   match output {
     :saved_puzzle => @issue.file_text()
     :puzzle_page => page.puzzle_page(@title, @issue, @last, @starters)
-    :key_page =>
-      key.key_page(Heading { title: @title, seed: @issue.number }, @issue.sea, @issue.graded)
+    :key_page => key.key_page(@title, @issue)
   }
 }
 

@@ -10,17 +10,13 @@ const max_named_islands = 6
 // The argument is needed just before the bridge with this number.
 pub data Note { before: Int, text: Text }
 
-pub fn column_name(x: Int) -> Text { "{Char(u8(Int('A') + x))}" }
-
-pub fn name(site: Point) -> Text { "{column_name(site.x)}{site.y + 1}" }
-
 fn describe_group(members: [Point], near: Point) -> Text {
   if members.size > max_named_islands {
     nearest = members.min_by(member => member.distance(near)) else panic("the group is large")
-    return "a group of {members.size} islands that includes {name(nearest)}"
+    return "a group of {members.size} islands that includes {nearest.name()}"
   }
 
-  var names = members.map(member => name(member))
+  var names = members.map(member => member.name())
   last = names.pop() else panic("a cut-off group has an island in it")
   if names.is_empty() { last } else { "{names.join(", ")} and {last}" }
 }
@@ -38,7 +34,7 @@ table conclusion(supposed: Int, is_too_few: Bool) -> Str {
   _ | _     => "there's at most one"
 }
 
-fn describe_route(route: Span) -> Text { "from {name(route.from)} to {name(route.to)}" }
+fn describe_route(route: Span) -> Text { "from {route.from.name()} to {route.to.name()}" }
 
 fn describe_crossing(supposed: Span, crossed: Span) -> Text {
   action = if supposed.crosses(crossed) { "cross" } else { "force a bridge across" }

@@ -1,8 +1,8 @@
 import ./diagrams { puzzle_of }
-import ./key { footer, key_page }
 import ./geometry { Sea }
+import ./issue { Issue }
+import ./key { key_page, solution_footer }
 import ./lettering { text_width }
-import ./page { Heading }
 import ./reading { attribute, elements, float }
 
 // A chain from W10 to W26, whose islands have the widest names that there are.
@@ -39,7 +39,7 @@ test "a note is about one group, even if the map would fall into three" {
 }
 
 test "the widest note stays 10 mm from the edge of the page" {
-  svg = key_page(Heading { title: "", seed: 1 }, Sea { width: 26, height: 26 }, chain())
+  svg = key_page("", Issue { number: 1, sea: Sea { width: 26, height: 26 }, graded: chain() })
   line = elements(svg, "note")[0]
 
   // The last digit stands for a group of ten or more.
@@ -58,7 +58,7 @@ test "a note on a crossing says whether the supposed bridge does it, or one that
 
 // The size at which the key would set this note, and where it would end.
 fn setting(note: Text) -> (F64, F64) {
-  line = elements(footer([note]).text(), "note")[0]
+  line = elements(solution_footer([note]).text(), "note")[0]
   size = float(attribute(line, "font-size"))
   (size, float(attribute(line, "x")) + text_width(note, size, is_bold: false))
 }

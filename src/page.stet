@@ -24,9 +24,6 @@ const shared_footer_top = 199
 const answer_left = 115
 const answer_room = 80.0  // The side of a square in which 26 cells are just over 3 mm apart.
 
-// What's printed at the top, so that a key can be matched with its puzzle.
-pub data Heading { title: Text, seed: Int }
-
 const ferry: Html = """
   <g transform="translate(171 17)" fill="#12355b">
   <path d="M0 11h24l-4 6H2zM3 6h15l2 4H3zM7 1h4l1 4H7z"/>
@@ -72,29 +69,31 @@ fn chart(sea: Sea, map: Html, left: F64, top: F64, scale: F64) -> Html {
     """
 }
 
-// Returns a whole SVG file. `map` is in the map's units, and `footer` is in the page's.
+// Returns a whole SVG file. Its heading has the issue's number and size, so that a key can be
+// matched with its puzzle. `map` is in the map's units, and `below` is in the page's.
 pub fn sheet(
-  heading: Heading,
+  title: Str,
   label: Str,
-  sea: Sea,
+  issue: Issue,
   map: Html,
-  footer: Html,
+  below: Html,
   map_height: F64 = map_room,
 ) -> Text {
+  sea = issue.sea
   (width, height) = extent(sea)
   scale = min(map_room / F64(width), map_height / F64(height))
   left = (F64(page_width) - F64(width) * scale) / 2.0
   top = map_top + (map_height - F64(height) * scale) / 2.0
-  subtitle = "{label} · No. {heading.seed} · {sea.width} × {sea.height}"
+  subtitle = "{label} · No. {issue.number} · {sea.width} × {sea.height}"
 
   svg: Html = """
     <svg xmlns="http://www.w3.org/2000/svg" width="210mm" height="297mm" viewBox="0 0 210 297" font-family="Helvetica, Arial, sans-serif" fill="{ink}">
     <rect width="210" height="297" fill="#fff"/>
-    <text x="{margin}" y="27" font-size="{title_size(heading.title)}" font-weight="bold">{heading.title}</text>
+    <text x="{margin}" y="27" font-size="{title_size(title)}" font-weight="bold">{title}</text>
     <text x="{margin}" y="35" font-size="4.5">{subtitle}</text>
     {ferry}
     {chart(sea, map, left, top, scale)}
-    {footer}</svg>
+    {below}</svg>
 
     """
 
@@ -199,15 +198,14 @@ pub fn puzzle_page(title: Str, issue: Issue, last: Issue? = none, starters: Int 
   proved require starters == 0
     or (starters > 0 and is_unspoiled(issue.graded, given_bridges(issue.graded, starters)))
 
-  heading = Heading { title, seed: issue.number }
   label = issue.graded.grade.label
   map = bridged_islands(issue.graded.puzzle, given_bridges(issue.graded, starters))
   var lines = copy instructions
   if starters > 0 { lines.push(starters_instruction) }
 
-  other = last else return sheet(heading, label, issue.sea, map, footer("How to play", lines, 4.2))
+  other = last else return sheet(title, label, issue, map, footer("How to play", lines, 4.2))
 
   var below = footer("How to play", lines, 3.1, top: shared_footer_top)
   below.add(answer(other))
-  sheet(heading, label, issue.sea, map, below, map_height: shared_map_height)
+  sheet(title, label, issue, map, below, map_height: shared_map_height)
 }

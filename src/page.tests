@@ -1,3 +1,4 @@
+import ./diagrams { any_issue }
 import ./lettering { text_width }
 import ./reading { attribute, between, float, words }
 
@@ -5,7 +6,7 @@ type Printable = u8 where 32 <= it <= 126
 
 // Checks that the title ends before the ferry. Returns what it says, and its size.
 fn printed_title(title: Str) -> (Text, F64) {
-  svg = sheet(Heading { title, seed: 1 }, "Easy", Sea { width: 7, height: 7 }, "", "")
+  svg = sheet(title, "Easy", any_issue(1, Sea { width: 7, height: 7 }), "", "")
   element = "<text{between(svg, "<text", "</text>")}<"
   size = float(attribute(element, "font-size"))
   right = float(attribute(element, "x")) + text_width(words(element), size, is_bold: true)

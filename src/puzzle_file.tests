@@ -1,6 +1,4 @@
-import ./diagrams { puzzle_of }
-import ./issue { Issue }
-import ./maker
+import ./diagrams { made_issue, puzzle_of }
 import ./solver { Grade }
 
 type SmallSide = Int where 7 <= it <= 12
@@ -35,9 +33,8 @@ test "a made puzzle's file reads back as the same puzzle" (
   grade: Grade,
 ) {
   sea = Sea { width, height }
-  graded = maker.make(number, sea, grade)
-  expect parse(Issue { number, sea, graded }.file_text())
-    == PuzzleFile { number, sea, puzzle: graded.puzzle }
+  issue = made_issue(number, sea, grade)
+  expect parse(issue.file_text()) == PuzzleFile { number, sea, puzzle: issue.graded.puzzle }
 }
 
 test "line ends, empty lines at the end and the size of the pieces make no difference" {

@@ -1,6 +1,5 @@
 // The reasons why a puzzle isn't fit to print.
 import ./geometry { Span }
-import ./notes { name }
 import ./puzzle { Puzzle }
 import ./reasoning { is_beyond }
 import ./solution { is_only_solution, is_solution, is_unsolvable, needs_connecting }
@@ -48,7 +47,7 @@ pub fn Refusal.message(self) -> Text {
   match self {
     :no_solution => "no solution"
     :several_solutions(span) =>
-      "several solutions, whose bridges differ between {name(span.from)} and {name(span.to)}"
+      "several solutions, whose bridges differ between {span.from.name()} and {span.to.name()}"
     :no_grade(misfit) => "no grade: it has one solution, but {misfit.reason}"
     :undecided => "undecided: the search reached its limit before it could tell"
   }

@@ -1,11 +1,10 @@
 // These tests judge starters from the printed pages, on the model's paper.
-import ./diagrams { puzzle_of, rough_puzzle }
+import ./diagrams { made_issue, puzzle_of, rough_puzzle }
 import ./geometry { Sea }
 import ./issue { Issue }
 import ./key { key_page }
-import ./maker
 import ./model { Paper }
-import ./page { Heading, puzzle_page }
+import ./page { puzzle_page }
 import ./reading { elements, numbered_bridges, printed_bridges, printed_islands }
 
 type SmallSide = Int where 7 <= it <= 9
@@ -26,8 +25,9 @@ fn deserves(paper: Paper, grade: Grade, decoys: [List<Int>]) -> Bool {
 }
 
 // Tries every number of starters, up to all of the key's.
-fn expect_right_starters(sea: Sea, graded: Graded) {
-  key = key_page(Heading { title: "Bridges", seed: 1 }, sea, graded)
+fn expect_right_starters(issue: Issue) {
+  graded = issue.graded
+  key = key_page("Bridges", issue)
   paper = Paper(printed_islands(key))
   decoys = paper.completions().filter(drawn => not Paper { ..paper, drawn }.is_solved())
   most = limit_of(graded).most
@@ -39,7 +39,7 @@ fn expect_right_starters(sea: Sea, graded: Graded) {
     }
 
     expect_room(graded, count)
-    svg = puzzle_page("Bridges", Issue { number: 1, sea, graded }, starters: count)
+    svg = puzzle_page("Bridges", issue, starters: count)
     expect printed_bridges(svg, paper) == drawn
   }
 }
@@ -49,13 +49,12 @@ test "a puzzle takes the key's first bridges just while it keeps its grade" (
   width: SmallSide,
   grade: Grade,
 ) {
-  sea = Sea { width, height: 7 }
-  expect_right_starters(sea, maker.make(seed, sea, grade))
+  expect_right_starters(made_issue(seed, Sea { width, height: 7 }, grade))
 }
 
 test "so does a typed puzzle" {
   graded = Graded.of(rough_puzzle(each(0..1000))) catch _ { return }
-  expect_right_starters(Sea { width: 7, height: 8 }, graded)
+  expect_right_starters(Issue { number: 1, sea: Sea { width: 7, height: 8 }, graded })
 }
 
 test "the first half of a double bridge is one line, centered like any single one" {
@@ -78,7 +77,7 @@ const loses_its_decoy = "2..3..2\n.2.....\n....1.3\n2......\n.3.5..2\n.......\n2
 test "a hard puzzle's starters have to leave it a decoy" {
   graded = Graded.of(puzzle_of(loses_its_decoy))
   expect limit_of(graded) == TooManyStarters { most: 8, obstacle: :no_decoy }
-  expect_right_starters(Sea { width: 7, height: 7 }, graded)
+  expect_right_starters(Issue { number: 1, sea: Sea { width: 7, height: 7 }, graded })
 }
 
 test "a search that's cut short allows no more starters, and says that it's undecided" {
