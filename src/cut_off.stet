@@ -96,7 +96,7 @@ fn way_out(puzzle: Puzzle, bounds: Bounds, group: [Bool]) -> Size {
 
 // Looks for a group that this count would cut off. With `may_cross`, if there's no other, the
 // group's ways out may be crossed by the supposed bridges, or by those that they force.
-fn test_count(
+fn cut_off_supposing(
   puzzle: Puzzle,
   bounds: Bounds,
   lane: Size,
@@ -130,8 +130,36 @@ fn test_count(
   CutOff { lane, supposed, group: islands_in(group), crossed: way_out(puzzle, trial, group) }
 }
 
-// Returns the argument with the smallest group, among those that rule out the fewest or the most
-// bridges that one of these lanes could have.
+// The arguments that rule out the most or the fewest bridges that one of these lanes could have.
+// With `stops_at_pair`, the first about one or two islands is simple enough to be the last.
+fn find_arguments(
+  puzzle: Puzzle,
+  bounds: Bounds,
+  lanes: [Size],
+  may_cross: Bool,
+  stops_at_pair: Bool,
+) -> List<CutOff> {
+  claim every found in result {
+    found.holds(puzzle, bounds) and found.can_be_seen(puzzle, bounds)
+  }
+
+  claim if lanes.is_empty() { result.is_empty() }
+
+  var arguments = List<CutOff>()
+  for lane in lanes {
+    if not bounds.is_open(lane) { continue }
+    for supposed in [bounds.most[lane], bounds.fewest[lane]] {
+      found = cut_off_supposing(puzzle, bounds, lane, supposed, may_cross) else continue
+      is_last = stops_at_pair and found.group.size <= 2
+      arguments.push(found)
+      if is_last { return arguments }
+    }
+  }
+
+  arguments
+}
+
+// Returns the argument about these lanes that has the smallest group, or the first about a pair.
 pub fn simplest_cut_off(
   puzzle: Puzzle,
   bounds: Bounds,
@@ -144,18 +172,8 @@ pub fn simplest_cut_off(
 
   claim if lanes.is_empty() { result is none }
 
-  var simplest: CutOff? = none
-  for lane in lanes {
-    if not bounds.is_open(lane) { continue }
-    for supposed in [bounds.most[lane], bounds.fewest[lane]] {
-      found = test_count(puzzle, bounds, lane, supposed, may_cross) else continue
-      if found.group.size <= 2 { return found }  // A pair is simple enough to stop looking.
-      if simplest is some(best) and best.group.size <= found.group.size { continue }
-      simplest = found
-    }
-  }
-
-  simplest
+  var arguments = find_arguments(puzzle, bounds, lanes, may_cross, stops_at_pair: true)
+  arguments.swap_remove(try arguments.find_min_by(found => found.group.size))
 }
 
 // Every argument about these lanes, including those on crossings, with the easiest to see first.
@@ -164,13 +182,6 @@ pub fn all_cut_offs(puzzle: Puzzle, bounds: Bounds, lanes: [Size]) -> List<CutOf
     found.holds(puzzle, bounds) and found.can_be_seen(puzzle, bounds)
   }
 
-  var all = List<CutOff>()
-  for lane in lanes {
-    if not bounds.is_open(lane) { continue }
-    for supposed in [bounds.most[lane], bounds.fewest[lane]] {
-      all.push(test_count(puzzle, bounds, lane, supposed, may_cross: true) else continue)
-    }
-  }
-
+  all = find_arguments(puzzle, bounds, lanes, may_cross: true, stops_at_pair: false)
   all.sorted_by(found => (found.crossed is not none, found.group.size, found.supposed == 0))
 }
