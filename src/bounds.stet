@@ -3,7 +3,7 @@
 part proofs/bounds
 
 import ./puzzle { Puzzle }
-import ./reasoning { Marks, blank, sum_less_one }
+import ./reasoning { Marks, blank }
 import ./solution { is_complete, is_solution, max_per_lane }
 
 // A lane has at least `fewest` bridges, which are the ones drawn so far, and at most `most`.

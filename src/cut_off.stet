@@ -4,7 +4,7 @@
 import ./bounds { Bounds }
 import ./groups { smallest_cut_off }
 import ./puzzle { Puzzle }
-import ./reasoning { Marks, members }
+import ./reasoning { Marks }
 import ./solution { is_solution }
 
 // With exactly `supposed` bridges in the lane, the islands in `group` would be cut off. If that

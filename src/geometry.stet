@@ -48,13 +48,13 @@ pub fn Span.other_end(self, end: Point) -> Point {
 
 // The span between two points of a row or a column, which may come in either order.
 pub fn Span.between(a: Point, b: Point) -> Span {
-  if (a.x, a.y) < (b.x, b.y) { Span { from: a, to: b } } else { Span { from: b, to: a } }
+  if a.is_before(b) { Span { from: a, to: b } } else { Span { from: b, to: a } }
 }
 
-// Whether this point comes first in reading order.
-pub fn Point.is_before(self, other: Point) -> Bool {
-  @y < other.y or (@y == other.y and @x < other.x)
-}
+// Sorting by this puts points in reading order: row by row, and each from the left.
+pub fn Point.reading_rank(self) -> (Int, Int) { (@y, @x) }
+
+pub fn Point.is_before(self, other: Point) -> Bool { @reading_rank() < other.reading_rank() }
 
 // The number of steps across and down from one point to the other.
 pub fn Point.distance(self, other: Point) -> Int { (@x - other.x).abs() + (@y - other.y).abs() }

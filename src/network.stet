@@ -128,7 +128,7 @@ pub fn Network.with_island_moved(self, edit rng: Rng, from: Point, to: Point) ->
 // Erases the bridges, and leaves each island's count. The islands are listed in reading order, so
 // that the solver can learn nothing from the order in which they were added.
 pub fn Network.puzzle(self) -> Puzzle {
-  sites = @sites.sorted_by(site => (site.y, site.x))
+  sites = @sites.sorted_by(site => site.reading_rank())
   var ends = List.filled(@sea.width * @sea.height, 0)  // How many bridges end in each cell.
   for link in @links {
     for end in [link.span.from, link.span.to] { ends[@cell_number(end)] += link.count }

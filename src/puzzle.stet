@@ -2,7 +2,7 @@
 import ./geometry { Point, Span }
 
 // Two islands, by their indexes, that face each other across open water. `from` is the one that's
-// left of the other, or above it.
+// left of the other, or above it. The pages, NOTES.md and README.md call a lane a "route".
 pub data Lane { from: Size, to: Size }
 
 pub fn Lane.touches(self, island: Int) -> Bool { @from == island or @to == island }
@@ -66,7 +66,7 @@ spec fn is_in_reading_order(sites: [Point]) -> Bool {
   }
 }
 
-spec fn are_in_order(lanes: [Lane]) -> Bool {
+spec fn are_sorted_by_from(lanes: [Lane]) -> Bool {
   every i in 0..lanes.size {
     every j in 0..i { lanes[j].from <= lanes[i].from }
   }
@@ -80,7 +80,7 @@ pub fn are_crossed(sites: [Point], first: Lane, second: Lane) -> Bool {
 // column.
 fn find_lanes(sites: [Point]) -> List<Lane> {
   proved require is_in_reading_order(sites)
-  claim are_all_lanes(sites, result) and are_in_order(result)
+  claim are_all_lanes(sites, result) and are_sorted_by_from(result)
 
   var lanes = List<Lane>()
   for from, site in sites {
@@ -143,7 +143,9 @@ spec fn lists_crossings(
 
 // Of two lanes that cross, the later one starts before the earlier one ends.
 fn find_crossers(sites: [Point], lanes: [Lane]) -> List<List<Size>> {
-  proved require is_in_reading_order(sites) and are_all_lanes(sites, lanes) and are_in_order(lanes)
+  proved require is_in_reading_order(sites)
+    and are_all_lanes(sites, lanes)
+    and are_sorted_by_from(lanes)
   claim lists_crossings(sites, lanes, result, lanes.size, 0)
 
   var crossers = List.filled(lanes.size, List<Size>())

@@ -3,7 +3,7 @@
 part proofs/never_guesses, proofs/stalls
 
 import ./cut_off { CutOff }
-import ./groups { is_one_piece, is_partial, is_sealed }
+import ./groups { is_one_piece, is_partial }
 import ./puzzle { Puzzle, are_crossed }
 import ./solution { has_bridges, is_solution, is_safe_to_give }
 import ./solver { Grade, Step }

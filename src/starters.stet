@@ -5,7 +5,7 @@ import ./puzzle { Puzzle }
 import ./reasoning { is_beyond, marks_after, never_guesses, starts_workably }
 import ./search { max_passes, search }
 import ./solution { has_bridges, is_decoy, needs_connecting }
-import ./solver { Grade, Step, solve }
+import ./solver { Grade, solve }
 
 pub data TooManyStarters { most: Int, obstacle: Obstacle }
 

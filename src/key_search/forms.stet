@@ -17,14 +17,14 @@ pub fn lane_order(puzzle: Puzzle, form: Int) -> List<Size> {
   sites = puzzle.sites.map(site => turned(site, form))
   puzzle.lane_indexes().sorted_by(lane => {
     span = Span.between(sites[puzzle.lanes[lane].from], sites[puzzle.lanes[lane].to])
-    (span.from.y, span.from.x, span.to.y, span.to.x)
+    (span.from.reading_rank(), span.to.reading_rank())
   })
 }
 
 // The islands in reading order in this form, each with its place relative to the first.
 fn outline(puzzle: Puzzle, form: Int) -> List<(Int, Int, Int)> {
   sites = puzzle.sites.map(site => turned(site, form))
-  first = sites.min_by(site => (site.y, site.x)) else return []
+  first = sites.min_by(site => site.reading_rank()) else return []
   islands = List.filled_by(sites.size, island => {
     (sites[island].y - first.y, sites[island].x - first.x, puzzle.counts[island])
   })
