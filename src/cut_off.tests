@@ -1,5 +1,6 @@
 import ./diagrams { puzzle_of }
 import ./puzzle { Lane }
+import ./samples { crossing_note }
 import ./solver { solve }
 
 // The argument for the lane between two islands, once the other arguments have stalled.
@@ -36,7 +37,7 @@ test "there's no argument against a real solution" {
 }
 
 test "a bridge may cut off a group by crossing its way out, but only if that's asked for" {
-  puzzle = puzzle_of("3.4...3\n.\n2.2.3..\n......2\n3...2..\n...1..2\n2.2..1.")
+  puzzle = puzzle_of(crossing_note)
   bounds = solve(puzzle, :medium).bounds
   lane = puzzle.lanes.find(Lane { from: 4, to: 12 }) else panic("no lane from C3 to C7")
   crossed = puzzle.lanes.find(Lane { from: 7, to: 8 }) else panic("no lane from A5 to E5")

@@ -1,4 +1,5 @@
 import ./diagrams { cell, eight_forms, lattice_puzzle, paper_for, puzzle_of, rough_puzzle }
+import ./samples { eleven_notes, no_decoy, ten_notes }
 import ./solver { argued_lanes, note_count }
 
 fn grade_of(diagram: Str) -> Grade { Graded.of(puzzle_of(diagram)).grade }
@@ -14,18 +15,9 @@ test "a puzzle with two solutions gets no grade" {
 }
 
 test "a puzzle that stalls the solver isn't hard if its numbers alone have one answer" {
-  diagram = """
-    2..2..2
-    .......
-    3.2.3.2
-    .......
-    3..1...
-    ..2.3..
-    1......
-    """
-  expect not solve(puzzle_of(diagram), :medium).is_finished()
-  expect solve(puzzle_of(diagram), :hard).is_finished()
-  expect grade_of(diagram) fails :no_grade(:no_decoy)
+  expect not solve(puzzle_of(no_decoy), :medium).is_finished()
+  expect solve(puzzle_of(no_decoy), :hard).is_finished()
+  expect grade_of(no_decoy) fails :no_grade(:no_decoy)
 }
 
 test "islands that can't all be connected get no grade" {
@@ -99,32 +91,11 @@ fn notes_in(diagram: Str) -> Int {
 
 test "a key may have one note or ten, but not eleven" {
   one = "..2..2.\n.......\n....1.1\n.....2.\n..2.2.2\n.....1.\n..2.3.2"
-  ten = "1.2.3.2\n.......\n1.2.3.2\n.......\n1.2.2.2\n.......\n2..3..2"
-  expect [one, ten].map(diagram => notes_in(diagram)) == [1, 10]
-
-  // Each pair of 1s takes a note of its own.
-  eleven = """
-    1.1......................
-    ....1.1..................
-    ........1.1..............
-    ............1.1..........
-    ................1.1......
-    ....................1.1..
-    .........................
-    2.3.3.3.3.3.3.3.3.3.3.3.2
-    .........................
-    .2.3.3.3.3.3.3.3.3.3....2
-    .........................
-    .1.1.....................
-    .....1.1.................
-    .........1.1.............
-    .............1.1.........
-    .................1.1.....
-    """
-  expect grade_of(eleven) fails :no_grade(:no_short_key)
+  expect [one, ten_notes].map(diagram => notes_in(diagram)) == [1, 10]
+  expect grade_of(eleven_notes) fails :no_grade(:no_short_key)
 
   // That reason wins, whatever the search for a decoy would say.
-  expect Graded.of(puzzle_of(eleven), passes: 0) fails :no_grade(:no_short_key)
+  expect Graded.of(puzzle_of(eleven_notes), passes: 0) fails :no_grade(:no_short_key)
 }
 
 test "a shorter key is found, if the solver's own has eleven notes" {

@@ -6,9 +6,8 @@ import ./reading {
   attribute, between, elements, int, labels, nearest_cell, printed_bridges, printed_islands,
   printed_number, printed_order, words,
 }
+import ./samples { SmallSide, crossing_note }
 import ./solver { Grade }
-
-type SmallSide = Int where 7 <= it <= 12
 
 fn key_for(seed: Size, sea: Sea, grade: Grade) -> Text {
   svg = key_page("Bridges", made_issue(seed, sea, grade))
@@ -165,7 +164,7 @@ fn typed_key(graded: Graded) -> Text {
 }
 
 test "a note that depends on a crossing names the route that's crossed" {
-  svg = typed_key(Graded.of(puzzle_of("3.4...3\n.\n2.2.3..\n......2\n3...2..\n...1..2\n2.2..1.")))
+  svg = typed_key(Graded.of(puzzle_of(crossing_note)))
   expect_workable(svg, :hard)
   expect elements(svg, "note")[1..].map(note => between(words(note), ": ", ".") + ".") == [
     "having one bridge from C3 to C7 would cross the route from A5 to E5 and cut off C3, E3, E5, C7 and F7, so there's none.",

@@ -7,9 +7,8 @@ import ./key { key_page }
 import ./lettering { text_width }
 import ./page { puzzle_page, sheet }
 import ./reading { attribute, between, elements, float, labels, maps, position, words }
+import ./samples { SmallSide }
 import ./solver { Grade }
-
-type SmallSide = Int where 7 <= it <= 12
 
 data Area { left: F64, top: F64, right: F64, bottom: F64 }
 

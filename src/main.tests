@@ -4,9 +4,11 @@ import ./model { Paper }
 import ./reading {
   between, elements, maps, numbered_bridges, printed_bridges, printed_islands, words,
 }
+import ./samples {
+  SmallSide, chain, crossing_note, eleven_notes, file_of, large_reversed, no_decoy, ring, six_notes,
+  two_islands,
+}
 import ./solver { Grade }
-
-type SmallSide = Int where 7 <= it <= 12
 
 fn with_tool(scene: fn()) { scenarios.run(main, autostart: false, scene) }
 
@@ -139,6 +141,14 @@ test "a page that can't be saved exits with 1" with scenarios {
   })
 }
 
+// The ring as a person might type it, with Windows line ends and no last newline.
+const typed_ring = file_of(7, ring).trim_end().replace("\n", "\r\n")
+
+// The ring, with a number that isn't this seed.
+fn other_ring(seed: Size) -> Text {
+  file_of(if seed == 7 { 8 } else { 7 }, ring)
+}
+
 const options_42 = "--grade hard --seed 42 --width 9 --height 7"
 
 const file_42 =
@@ -173,8 +183,6 @@ test "a page can't overwrite the kept puzzle" with scenarios {
     expect read_file("42.txt") == file_42
   })
 }
-
-const ring = "No. 7\r\n.......\r\n.2...2.\r\n.......\r\n.......\r\n.2...2.\r\n.......\r\n......."
 
 test "--check prints a puzzle's grade and its answer" with scenarios {
   with_tool(() => {
@@ -235,7 +243,7 @@ test "a puzzle is hard if a bridge would force another across a group's way out"
 
 test "--check accepts a typed puzzle that the maker would find dull" with scenarios {
   with_tool(() => {
-    write_file("ring.txt", ring)
+    write_file("ring.txt", typed_ring)
     expect printed("--check ring.txt")
       == "No. 7: hard, 7 by 7, 4 islands\n.......\n.2---2.\n.|...|.\n.|...|.\n.2---2.\n.......\n.......\n"
   })
@@ -244,18 +252,7 @@ test "--check accepts a typed puzzle that the maker would find dull" with scenar
 test "a hard puzzle is accepted, though the first key that's tried has over ten notes"
     with scenarios {
   with_tool(() => {
-    text = """
-      No. 1
-      1.1.2.2.2
-      .........
-      3...2.2..
-      .........
-      2...3.2.2
-      .........
-      ....2.1.1
-
-      """
-    write_file("a.txt", text)
+    write_file("a.txt", file_of(1, six_notes))
     expect printed("--check a.txt") == """
       No. 1: hard, 9 by 7, 15 islands
       1.1-2.2-2
@@ -272,37 +269,7 @@ test "a hard puzzle is accepted, though the first key that's tried has over ten 
 
 test "a made puzzle is still hard with its rows reversed" with scenarios {
   with_tool(() => {
-    text = """
-      No. 18
-      2.......2.3...3....3.3...3
-      ..2.4.5..........4..2.....
-      ...3.2.1..2...3.4.2..4.3..
-      ..........................
-      .3.4..3..2.2....5.3.2..3..
-      3.......................1.
-      .....4.3....4...5......1..
-      ..1...3..6.2............2.
-      .3.3......2.....4...1.....
-      3.2...1.....4.2...2..6..3.
-      .2.3.5.2.4......3..3.....4
-      2.3...2.....3.2..1........
-      ........2....2............
-      ..4....2..4.4.2..2.2......
-      2..3.4..3...........1....4
-      ..4.4.5...2...3..2........
-      .2......2...............1.
-      ....2..1.3...4...2.2......
-      3.........2.....3.....4...
-      ..3.3.4.2...2.3..2.1......
-      .2.....1.....3.2......4.2.
-      2.2...2...1...1..3..4..3.4
-      .3..3..3.4..4...2..2..3.2.
-      .....1..2..2.2.......3...3
-      ..........................
-      .3..2..2.2.3..4.........2.
-
-      """
-    write_file("18.txt", text)
+    write_file("18.txt", file_of(18, large_reversed))
     expect printed("--check 18.txt") == """
       No. 18: hard, 26 by 26, 148 islands
       2-------2-3===3----3=3---3
@@ -339,27 +306,7 @@ test "a made puzzle is still hard with its rows reversed" with scenarios {
 test "a puzzle with no short key is refused, and the reason only says that none was found"
     with scenarios {
   with_tool(() => {
-    text = """
-      No. 11
-      1.1......................
-      ....1.1..................
-      ........1.1..............
-      ............1.1..........
-      ................1.1......
-      ....................1.1..
-      .........................
-      2.3.3.3.3.3.3.3.3.3.3.3.2
-      .........................
-      .2.3.3.3.3.3.3.3.3.3....2
-      .........................
-      .1.1.....................
-      .....1.1.................
-      .........1.1.............
-      .............1.1.........
-      .................1.1.....
-
-      """
-    write_file("11.txt", text)
+    write_file("11.txt", file_of(11, eleven_notes))
     reason = "no grade: it has one solution, but no key of ten notes or fewer was found"
     expect run_command("--check 11.txt")
       == CommandResult { exit_code: 1, stderr: "bridges: 11.txt: {reason}\n" }
@@ -368,18 +315,7 @@ test "a puzzle with no short key is refused, and the reason only says that none 
 
 test "a puzzle is hard if a bridge would cut off a group by crossing its way out" with scenarios {
   with_tool(() => {
-    text = """
-      No. 1
-      3.4...3
-      .......
-      2.2.3..
-      ......2
-      3...2..
-      ...1..2
-      2.2..1.
-
-      """
-    write_file("b.txt", text)
+    write_file("b.txt", file_of(1, crossing_note))
     expect printed("--check b.txt") == """
       No. 1: hard, 7 by 7, 14 islands
       3=4===3
@@ -420,7 +356,7 @@ test "--check takes no other option, even one that's given its default" with sce
     "--last ring.txt",
   )
   with_tool(() => {
-    write_file("ring.txt", ring)
+    write_file("ring.txt", typed_ring)
     result = run_command("--check ring.txt {other}")
     expect result.exit_code == 2 and result.stdout == "" and read_file("x") is none
   })
@@ -433,7 +369,7 @@ const bad_files: List<(Text, Text)> = [
     "several solutions, whose bridges differ between A1 and G1",
   ),
   ("No. 9\n1.....1\n.......\n.......\n.......\n.......\n.......\n1.....1\n", "no solution"),
-  ("No. 244\n2..2..2\n.......\n3.2.3.2\n.......\n3..1...\n..2.3..\n1......\n", "no grade"),
+  (file_of(244, no_decoy), "no grade"),
   ("No. 10\n2.....2\n1......\n.......\n.......\n.......\n.......\n1.....2\n", "line 3"),
   (
     "No. 6\n1.2....\n.......\n..2...2\n.......\n1...3.2\n.......\n..1.2..\n",
@@ -443,7 +379,7 @@ const bad_files: List<(Text, Text)> = [
     "No. 7\n1......\n.......\n3.....1\n.......\n3.2....\n.......\n1......\n.......\n2.3...2\n",
     "no grade: it has one solution, but the key's arguments can't work it out",
   ),
-  ("No. 1\n2.....2\n.......\n.......\n.......\n.......\n.......\n.......\n\n.......\n", "line 10"),
+  (file_of(1, two_islands) + "\n.......\n", "line 10"),
 ]
 
 test "a refused file is named with its reason, and nothing is printed or written" with scenarios {
@@ -466,11 +402,6 @@ test "a file that can't be read is named" with scenarios {
   })
 }
 
-// The ring, with a number that isn't this seed.
-fn other_ring(seed: Size) -> Text {
-  if seed == 7 { ring.replace("No. 7", "No. 8") } else { ring }
-}
-
 test "a kept puzzle gives the same page, key and file again" (
   seed: Size,
   width: SmallSide,
@@ -490,18 +421,18 @@ test "a kept puzzle gives the same page, key and file again" (
 
 test "a typed puzzle is printed with its number and its grade, and is kept tidily" with scenarios {
   with_tool(() => {
-    write_file("ring.txt", ring)
+    write_file("ring.txt", typed_ring)
     svg = printed("--from ring.txt --save tidy.txt")
     expect svg.contains("Hard · No. 7 · 7 × 7")
     expect printed_islands(svg) == Map.of([(1, 1), (5, 1), (1, 4), (5, 4)], cell => (cell, 2))
-    expect read_file("tidy.txt") == ring.replace("\r", "") + "\n"
+    expect read_file("tidy.txt") == file_of(7, ring)
   })
 }
 
 test "--from takes no option that would make a puzzle" with scenarios {
   other = each("-g medium", "--width 11", "--height 11", "-s 7")
   with_tool(() => {
-    write_file("ring.txt", ring)
+    write_file("ring.txt", typed_ring)
     result = run_command("--from ring.txt {other}")
     expect result.exit_code == 2 and result.stdout == ""
   })
@@ -513,10 +444,10 @@ test "nothing can overwrite a file that's read" with scenarios {
   name = each("ring.txt", "./ring.txt", "RING.txt")
   with_tool(() => {
     main_host().edit_disk(disk => disk.ignores_case = true)
-    write_file("ring.txt", ring)
+    write_file("ring.txt", typed_ring)
     result = run_command("{input} ring.txt {output} {name}")
     expect result.exit_code == 2 and result.stderr.contains("{output} would overwrite {input}")
-    expect result.stdout == "" and read_file("ring.txt") == ring
+    expect result.stdout == "" and read_file("ring.txt") == typed_ring
   })
 }
 
@@ -557,8 +488,6 @@ test "--last refuses the page's own puzzle, whatever its number or line ends" wi
   })
 }
 
-const chain = "No. 3\n1..3..4\n.......\n.......\n.......\n.......\n.......\n......2\n"
-const two_islands = "No. 2\n2.....2\n.......\n.......\n.......\n.......\n.......\n.......\n"
 const options_5 = "--grade easy --seed 5 --width 7 --height 7"
 
 test "--last refuses another puzzle with the page's number, and nothing is printed or written"
@@ -566,8 +495,8 @@ test "--last refuses another puzzle with the page's number, and nothing is print
   (own, number) = each(("--seed 42 --grade hard", "42"), ("--from new.txt", "007"), ("-s +7", "7"))
   out = each("", "--out o")
   with_tool(() => {
-    write_file("new.txt", chain.replace("No. 3", "No. 7"))
-    write_file("old.txt", two_islands.replace("No. 2", "No. {number}"))
+    write_file("new.txt", file_of(7, chain))
+    write_file("old.txt", "No. {number}\n{two_islands}\n")
     result = run_command("{own} --last old.txt --save s --key k {out}")
     expect result.exit_code == 1 and result.stdout == ""
     expect result.stderr.contains("old.txt") and result.stderr.contains("same number")
@@ -579,12 +508,12 @@ test "any other refusal comes before that of the same number" with scenarios {
   (last, options, code, reason) = each(
     (chain, "", 1, "same puzzle"),
     (two_islands, "--starters 3", 1, "too many starters"),
-    ("No. 3\n1.....2\n.......\n.......\n.......\n.......\n.......\n.......", "", 1, "no solution"),
+    ("1.....2" + "\n.......".repeat(6), "", 1, "no solution"),
     (two_islands, "--out old.txt", 2, "would overwrite"),
   )
   with_tool(() => {
-    write_file("new.txt", chain.replace("No. 3", "No. 7"))
-    write_file("old.txt", "No. 7{last[5..]}")
+    write_file("new.txt", file_of(7, chain))
+    write_file("old.txt", file_of(7, last))
     result = run_command("--from new.txt --last old.txt {options}")
     expect result.exit_code == code and result.stderr.contains(reason)
     expect not result.stderr.contains("same number")
@@ -594,8 +523,8 @@ test "any other refusal comes before that of the same number" with scenarios {
 test "too many starters for a key with a note on a crossing come before the same number"
     with scenarios {
   with_tool(() => {
-    write_file("new.txt", "No. 2\n3.4...3\n.......\n2.2.3..\n......2\n3...2..\n...1..2\n2.2..1.\n")
-    write_file("old.txt", two_islands)
+    write_file("new.txt", file_of(1, crossing_note))
+    write_file("old.txt", file_of(1, two_islands))
     result = run_command("--from new.txt --last old.txt --starters 12")
     expect result.exit_code == 1 and result.stdout == "" and result.stderr.contains("at most 11,")
   })
@@ -616,8 +545,8 @@ test "starters aren't kept in the puzzle's file, and --from takes them again" wi
 test "starters are drawn as in the key, and the instructions end with a line on them"
     with scenarios {
   with_tool(() => {
-    write_file("3.txt", chain)
-    write_file("2.txt", two_islands)
+    write_file("3.txt", file_of(3, chain))
+    write_file("2.txt", file_of(2, two_islands))
     expect run_command("--from 3.txt --last 2.txt --starters 2 --out 3.svg") == CommandResult {}
 
     plain = printed("--from 3.txt --key key.svg")
@@ -657,7 +586,7 @@ test "--starters draws the key's first bridges, and changes no puzzle, key, file
 test "with no starters, the page is as it is without the option" with scenarios {
   options = each("--from 2.txt", options_42, "{options_5} --last 2.txt")
   with_tool(() => {
-    write_file("2.txt", two_islands)
+    write_file("2.txt", file_of(2, two_islands))
     expect run_command("{options} --starters 0 --out page.svg") == CommandResult {}
     expect read_file("page.svg") == printed(options)
   })
@@ -665,7 +594,7 @@ test "with no starters, the page is as it is without the option" with scenarios 
 
 test "too many starters are refused with the most, and nothing is printed or written"
     with scenarios {
-  (text, count, most) = each(
+  (rows, count, most) = each(
     (chain, "3", 2),
     (chain, "+04", 2),
     (chain, "99999999999999999999", 2),
@@ -674,7 +603,7 @@ test "too many starters are refused with the most, and nothing is printed or wri
   )
   out = each("", "--out o")
   with_tool(() => {
-    write_file("in.txt", text)
+    write_file("in.txt", file_of(1, rows))
     result = run_command("--from in.txt --starters {count} --save s --key k {out}")
     expect result.exit_code == 1 and result.stdout == ""
     expect result.stderr.contains("too many starters") and result.stderr.contains("at most {most},")

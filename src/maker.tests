@@ -2,8 +2,7 @@ import random
 import ./diagrams { cell, paper_for }
 import ./geometry { Side }
 import ./model { Paper }
-
-type SmallSide = Int where 7 <= it <= 10
+import ./samples { TinySide }
 
 // The answer, as the model would write it.
 fn answer_on(paper: Paper, graded: Graded) -> List<Int> {
@@ -18,8 +17,8 @@ fn answer_on(paper: Paper, graded: Graded) -> List<Int> {
 
 test "trying every possibility finds the answer, and no other" (
   seed: u32,
-  width: SmallSide,
-  height: SmallSide,
+  width: TinySide,
+  height: TinySide,
   grade: Grade,
 ) {
   graded = make(seed, Sea { width, height }, grade)
@@ -29,8 +28,8 @@ test "trying every possibility finds the answer, and no other" (
 
 test "a plain solver stalls on just the grades that it should" (
   seed: u32,
-  width: SmallSide,
-  height: SmallSide,
+  width: TinySide,
+  height: TinySide,
   grade: Grade,
 ) {
   paper = paper_for(make(seed, Sea { width, height }, grade).puzzle)
@@ -40,15 +39,15 @@ test "a plain solver stalls on just the grades that it should" (
 
 test "a puzzle has a second way to meet its numbers just when it's hard" (
   seed: u32,
-  width: SmallSide,
-  height: SmallSide,
+  width: TinySide,
+  height: TinySide,
   grade: Grade,
 ) {
   paper = paper_for(make(seed, Sea { width, height }, grade).puzzle)
   expect (paper.completions().size > 1) == (grade == :hard)
 }
 
-test "the solver stalls on a raw network just when a plain one does" (seed: u32, side: SmallSide) {
+test "the solver stalls on a raw network just when a plain one does" (seed: u32, side: TinySide) {
   var rng = random.new(seed)
   puzzle = Network.grow(edit rng, Sea { width: side, height: side }).puzzle()
   paper = paper_for(puzzle)
@@ -56,7 +55,7 @@ test "the solver stalls on a raw network just when a plain one does" (seed: u32,
   expect solve(puzzle, :medium).is_finished() == not paper.stalls(sees_crossings: true)
 }
 
-test "a puzzle reaches every edge of its map" (seed: u32, width: SmallSide, grade: Grade) {
+test "a puzzle reaches every edge of its map" (seed: u32, width: TinySide, grade: Grade) {
   sites = make(seed, Sea { width, height: 8 }, grade).puzzle.sites
   columns = sites.map(site => site.x)
   rows = sites.map(site => site.y)
@@ -85,8 +84,8 @@ fn expect_worth_printing(seed: Int, sea: Sea, grade: Grade, fewest_routes: Int) 
 
 test "a puzzle fills its map, and needs its grade's argument for a third of its routes" (
   seed: u32,
-  width: SmallSide,
-  height: SmallSide,
+  width: TinySide,
+  height: TinySide,
   grade: Grade,
 ) {
   expect_worth_printing(seed, Sea { width, height }, grade, fewest_routes: 2)

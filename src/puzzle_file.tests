@@ -1,9 +1,8 @@
 import ./diagrams { made_issue, puzzle_of }
+import ./samples { SmallSide, file_of, ring }
 import ./solver { Grade }
 
-type SmallSide = Int where 7 <= it <= 12
-
-const ring = "No. 7\n.......\n.2...2.\n.......\n.......\n.2...2.\n.......\n.......\n"
+const ring_file = file_of(7, ring)
 
 fn parse(text: [u8], piece_size: Size = 4096) -> PuzzleFile {
   var reading = Reading()
@@ -17,7 +16,7 @@ fn wrong_line(text: [u8]) -> Size? {
 }
 
 fn with_line(number: Int, line: Str) -> Text {
-  var lines = ring.lines().map(other => "{other}")
+  var lines = ring_file.lines().map(other => "{other}")
   lines[number - 1] = line
   lines.join("\n")
 }
@@ -38,7 +37,7 @@ test "a made puzzle's file reads back as the same puzzle" (
 }
 
 test "line ends, empty lines at the end and the size of the pieces make no difference" {
-  text = (ring.trim_end() + each("", "\n", "\n\n\n")).replace("\n", each("\n", "\r\n"))
+  text = (ring_file.trim_end() + each("", "\n", "\n\n\n")).replace("\n", each("\n", "\r\n"))
   expect parse(text, each(1, 2, 4096)) == PuzzleFile {
     number: 7,
     sea: Sea { width: 7, height: 7 },
@@ -93,11 +92,11 @@ test "a map that's too short or has no island goes wrong where it ends" {
   ending = each("", "\n", "\n\n\n", "\n\n1......")
   expect wrong_line("No. 7{ending}") == 2
   expect wrong_line("No. 7\n1......{ending}") == 3
-  expect wrong_line(ring.replace("2", ".").trim_end() + ending) == 9
+  expect wrong_line(ring_file.replace("2", ".").trim_end() + ending) == 9
 }
 
 test "nothing may follow an empty line" {
-  expect parse("{ring}\n\n{each(".......", " ", "\r")}") fails Mistake {
+  expect parse("{ring_file}\n\n{each(".......", " ", "\r")}") fails Mistake {
     line: 11,
     problem: "the map ended with the empty line 9",
   }
@@ -113,7 +112,7 @@ test "a line that never ends is refused before it does" {
 }
 
 test "a changed byte never makes an earlier line wrong, or causes a panic" (at: u8, byte: u8) {
-  var text = copy ring.bytes
+  var text = copy ring_file.bytes
   index = Int(at) % text.size
   text[index] = byte
   if wrong_line(text) is some(line) { expect line > text[..index].count(other => other == '\n') }

@@ -6,8 +6,7 @@ import ./key { key_page }
 import ./model { Paper }
 import ./page { puzzle_page }
 import ./reading { elements, numbered_bridges, printed_bridges, printed_islands }
-
-type SmallSide = Int where 7 <= it <= 9
+import ./samples { TinySide }
 
 fn limit_of(graded: Graded, passes: Int = max_passes) -> TooManyStarters {
   expect_room(graded, Int.max_value(), passes) catch limit { return limit }
@@ -46,7 +45,7 @@ fn expect_right_starters(issue: Issue) {
 
 test "a puzzle takes the key's first bridges just while it keeps its grade" (
   seed: u32,
-  width: SmallSide,
+  width: TinySide,
   grade: Grade,
 ) {
   expect_right_starters(made_issue(seed, Sea { width, height: 7 }, grade))

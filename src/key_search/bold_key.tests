@@ -1,9 +1,10 @@
 import ../diagrams { eight_forms, lattice_puzzle, puzzle_of }
+import ../samples { six_notes }
 import ../solver { solve }
 import ./detours { own_key }
 
 test "bolder notes find a key of six, where the solver's own has more than ten" {
-  puzzle = puzzle_of("1.1.2.2.2\n.\n3...2.2..\n.\n2...3.2.2\n.\n....2.1.1")
+  puzzle = puzzle_of(six_notes)
   expect own_key(puzzle)?.outcome() == :not_found
   expect boldest_key(puzzle).map(steps => note_count(steps)) == 6
 }

@@ -2,9 +2,10 @@ import random
 import ../diagrams { puzzle_of }
 import ../geometry { Sea }
 import ../network { Network }
+import ../samples { ten_notes }
 
 test "reworking the steps stops when its trials run out" {
-  puzzle = puzzle_of("1.2.3.2\n.......\n1.2.3.2\n.......\n1.2.2.2\n.......\n2..3..2")
+  puzzle = puzzle_of(ten_notes)
   var trials = 1
   expect not without_detours(puzzle, solve(puzzle, :hard), edit trials).is_done
   expect own_key(puzzle)?.is_done == true
