@@ -1,5 +1,6 @@
 // These tests run the real main on a simulated machine.
 import server/scenarios { CommandResult, main_host, read_file, run_command, write_file }
+import ./command/running { printed, refusal, saved, with_tool }
 import ./model { Paper }
 import ./reading {
   between, elements, maps, numbered_bridges, printed_bridges, printed_islands, words,
@@ -9,14 +10,6 @@ import ./samples {
   two_islands,
 }
 import ./solver { Grade }
-
-fn with_tool(scene: fn()) { scenarios.run(main, autostart: false, scene) }
-
-fn printed(arguments: Str) -> Text {
-  result = run_command(arguments)
-  expect result.exit_code == 0 and result.stderr == ""
-  result.stdout
-}
 
 test "the printed puzzle has one solution, and the grade that it says" with scenarios {
   grade = each(Grade.all)
@@ -56,7 +49,7 @@ test "--out saves what would have been printed" with scenarios {
 test "--key saves the key of the same puzzle, even if its seed is random" with scenarios {
   with_tool(() => {
     puzzle = printed("--key key.svg")
-    key_svg = read_file("key.svg") else panic("the key wasn't saved")
+    key_svg = saved("key.svg")
     expect printed_islands(key_svg) == printed_islands(puzzle)
     expect between(key_svg, "No. ", " ") == between(puzzle, "No. ", " ")
     expect elements(puzzle, "bridge").is_empty() and not elements(key_svg, "bridge").is_empty()
@@ -66,9 +59,7 @@ test "--key saves the key of the same puzzle, even if its seed is random" with s
 test "the key can't overwrite the puzzle" with scenarios {
   name = each("page.svg", "./page.svg")
   with_tool(() => {
-    result = run_command("--out page.svg --key {name}")
-    expect result.exit_code == 2 and result.stderr.contains("--key would overwrite --out")
-    expect read_file("page.svg") is none
+    expect refusal("--out page.svg --key {name}", 2).contains("--key would overwrite --out")
   })
 }
 
@@ -119,17 +110,13 @@ test "a title can't add markup" with scenarios {
 
 test "a wrong option exits with 2, and prints no page" with scenarios {
   arguments = each("--width 6", "--height 27", "--grade fiendish", "--seed -1", "--seed x", "extra")
-  with_tool(() => {
-    result = run_command(arguments)
-    expect result.exit_code == 2 and result.stdout == "" and result.stderr.starts_with("bridges: ")
-  })
+  with_tool(() => { expect refusal(arguments, 2).starts_with("bridges: ") })
 }
 
 test "a key that's named like the puzzle's missing folder isn't said to overwrite it"
     with scenarios {
   with_tool(() => {
-    result = run_command("--out june/puzzle.svg --key june")
-    expect result.exit_code == 1 and result.stderr.contains("no such file or folder")
+    expect refusal("--out june/puzzle.svg --key june", 1).contains("no such file or folder")
   })
 }
 
@@ -165,18 +152,15 @@ test "--save keeps the puzzle as text, and leaves the page as it was" with scena
 test "no page is written if the puzzle can't be kept" with scenarios {
   out = each("", "--out page.svg")
   with_tool(() => {
-    result = run_command("--save missing/42.txt --key key.svg {out}")
-    expect result.exit_code == 1 and result.stdout == "" and result.stderr.contains("missing")
-    expect read_file("page.svg") is none and read_file("key.svg") is none
+    expect refusal("--save missing/42.txt --key key.svg {out}", 1).contains("missing")
   })
 }
 
 test "a page can't overwrite the kept puzzle" with scenarios {
   option = each("--out", "--key")
   with_tool(() => {
-    result = run_command("--save 42.txt {option} ./42.txt")
-    expect result.exit_code == 2 and result.stderr.contains("{option} would overwrite --save")
-    expect result.stdout == "" and read_file("42.txt") is none
+    message = refusal("--save 42.txt {option} ./42.txt", 2)
+    expect message.contains("{option} would overwrite --save")
 
     main_host().edit_disk(disk => disk.ignores_case = true)
     expect run_command("{options_42} --save 42.txt {option} 42.TXT").exit_code == 2
@@ -237,7 +221,7 @@ test "a puzzle is hard if a bridge would force another across a group's way out"
 
       """
     expect printed("--from 5.txt --key key.svg") != ""
-    expect read_file("key.svg")?.contains("would force a bridge across the route") == true
+    expect saved("key.svg").contains("would force a bridge across the route")
   })
 }
 
@@ -308,8 +292,7 @@ test "a puzzle with no short key is refused, and the reason only says that none 
   with_tool(() => {
     write_file("11.txt", file_of(11, eleven_notes))
     reason = "no grade: it has one solution, but no key of ten notes or fewer was found"
-    expect run_command("--check 11.txt")
-      == CommandResult { exit_code: 1, stderr: "bridges: 11.txt: {reason}\n" }
+    expect refusal("--check 11.txt", 1) == "bridges: 11.txt: {reason}\n"
   })
 }
 
@@ -334,7 +317,7 @@ test "a file that has lost its last rows may pass, and --check then gives a size
     with scenarios {
   with_tool(() => {
     expect printed("--seed 1 --save 1.txt").contains("No. 1 · 11 × 11")
-    kept = read_file("1.txt") else panic("the puzzle wasn't saved")
+    kept = saved("1.txt")
     write_file("1.txt", kept.lines()[..8].join("\n"))
     expect between(printed("--check 1.txt"), ", ", ", ") == "11 by 7"
   })
@@ -357,8 +340,7 @@ test "--check takes no other option, even one that's given its default" with sce
   )
   with_tool(() => {
     write_file("ring.txt", typed_ring)
-    result = run_command("--check ring.txt {other}")
-    expect result.exit_code == 2 and result.stdout == "" and read_file("x") is none
+    expect refusal("--check ring.txt {other}", 2).contains("--check takes no other option")
   })
 }
 
@@ -387,18 +369,14 @@ test "a refused file is named with its reason, and nothing is printed or written
   (text, reason) = bad_files[each(0..bad_files.size)]
   with_tool(() => {
     write_file("bad.txt", text)
-    result = run_command("{options} bad.txt")
-    expect result.exit_code == 1 and result.stdout == ""
-    expect result.stderr.starts_with("bridges: bad.txt: {reason}")
-    expect read_file("s") is none and read_file("k") is none
+    expect refusal("{options} bad.txt", 1).starts_with("bridges: bad.txt: {reason}")
   })
 }
 
 test "a file that can't be read is named" with scenarios {
   option = each("--check", "--from", "--last")
   with_tool(() => {
-    expect run_command("{option} 41.txt")
-      == CommandResult { exit_code: 1, stderr: "bridges: 41.txt: no such file or folder\n" }
+    expect refusal("{option} 41.txt", 1) == "bridges: 41.txt: no such file or folder\n"
   })
 }
 
@@ -433,8 +411,7 @@ test "--from takes no option that would make a puzzle" with scenarios {
   other = each("-g medium", "--width 11", "--height 11", "-s 7")
   with_tool(() => {
     write_file("ring.txt", typed_ring)
-    result = run_command("--from ring.txt {other}")
-    expect result.exit_code == 2 and result.stdout == ""
+    expect refusal("--from ring.txt {other}", 2).contains("--from can't be given with")
   })
 }
 
@@ -445,9 +422,8 @@ test "nothing can overwrite a file that's read" with scenarios {
   with_tool(() => {
     main_host().edit_disk(disk => disk.ignores_case = true)
     write_file("ring.txt", typed_ring)
-    result = run_command("{input} ring.txt {output} {name}")
-    expect result.exit_code == 2 and result.stderr.contains("{output} would overwrite {input}")
-    expect result.stdout == "" and read_file("ring.txt") == typed_ring
+    message = refusal("{input} ring.txt {output} {name}", 2)
+    expect message.contains("{output} would overwrite {input}")
   })
 }
 
@@ -481,10 +457,8 @@ test "--last refuses the page's own puzzle, whatever its number or line ends" wi
   with_tool(() => {
     write_file("42.txt", file_42)
     write_file("41.txt", text)
-    result = run_command("{own} --last 41.txt --save s --key k")
-    expect result.exit_code == 1 and result.stdout == ""
-    expect result.stderr.contains("41.txt") and result.stderr.contains("same puzzle")
-    expect read_file("s") is none and read_file("k") is none
+    message = refusal("{own} --last 41.txt --save s --key k", 1)
+    expect message.contains("41.txt") and message.contains("same puzzle")
   })
 }
 
@@ -497,10 +471,8 @@ test "--last refuses another puzzle with the page's number, and nothing is print
   with_tool(() => {
     write_file("new.txt", file_of(7, chain))
     write_file("old.txt", "No. {number}\n{two_islands}\n")
-    result = run_command("{own} --last old.txt --save s --key k {out}")
-    expect result.exit_code == 1 and result.stdout == ""
-    expect result.stderr.contains("old.txt") and result.stderr.contains("same number")
-    expect ["s", "k", "o"].all(name => read_file(name) is none)
+    message = refusal("{own} --last old.txt --save s --key k {out}", 1)
+    expect message.contains("old.txt") and message.contains("same number")
   })
 }
 
@@ -514,9 +486,8 @@ test "any other refusal comes before that of the same number" with scenarios {
   with_tool(() => {
     write_file("new.txt", file_of(7, chain))
     write_file("old.txt", file_of(7, last))
-    result = run_command("--from new.txt --last old.txt {options}")
-    expect result.exit_code == code and result.stderr.contains(reason)
-    expect not result.stderr.contains("same number")
+    message = refusal("--from new.txt --last old.txt {options}", code)
+    expect message.contains(reason) and not message.contains("same number")
   })
 }
 
@@ -525,8 +496,7 @@ test "too many starters for a key with a note on a crossing come before the same
   with_tool(() => {
     write_file("new.txt", file_of(1, crossing_note))
     write_file("old.txt", file_of(1, two_islands))
-    result = run_command("--from new.txt --last old.txt --starters 12")
-    expect result.exit_code == 1 and result.stdout == "" and result.stderr.contains("at most 11,")
+    expect refusal("--from new.txt --last old.txt --starters 12", 1).contains("at most 11,")
   })
 }
 
@@ -550,8 +520,8 @@ test "starters are drawn as in the key, and the instructions end with a line on 
     expect run_command("--from 3.txt --last 2.txt --starters 2 --out 3.svg") == CommandResult {}
 
     plain = printed("--from 3.txt --key key.svg")
-    key_svg = read_file("key.svg") else panic("the key wasn't saved")
-    with_last = read_file("3.svg") else panic("the page wasn't saved")
+    key_svg = saved("key.svg")
+    with_last = saved("3.svg")
     for svg in [with_last, printed("--from 3.txt --starters 2")] {
       expect elements(maps(svg)[0], "bridge") == elements(key_svg, "bridge")[..3]
       expect instructions(svg)
@@ -570,7 +540,7 @@ test "--starters draws the key's first bridges, and changes no puzzle, key, file
     options = "-s {seed} -g easy --width {width} --height 8 --last ring.txt"
     plain = printed("{options} --key plain.svg --save plain.txt")
     paper = Paper(printed_islands(maps(plain)[0]))
-    stages = numbered_bridges(read_file("plain.svg") else panic("the key wasn't saved"), paper)
+    stages = numbered_bridges(saved("plain.svg"), paper)
     count = Int(choice) % (stages.size - 1)
 
     svg = printed("{options} --key key.svg --save kept.txt --starters {count}")
@@ -604,17 +574,14 @@ test "too many starters are refused with the most, and nothing is printed or wri
   out = each("", "--out o")
   with_tool(() => {
     write_file("in.txt", file_of(1, rows))
-    result = run_command("--from in.txt --starters {count} --save s --key k {out}")
-    expect result.exit_code == 1 and result.stdout == ""
-    expect result.stderr.contains("too many starters") and result.stderr.contains("at most {most},")
-    expect ["s", "k", "o"].all(name => read_file(name) is none)
+    message = refusal("--from in.txt --starters {count} --save s --key k {out}", 1)
+    expect message.contains("too many starters") and message.contains("at most {most},")
   })
 }
 
 test "--starters takes only a whole number, 0 or more" with scenarios {
   count = each("few", "-1", "-99999999999999999999", "1.5", "1e2", "+", "++1", "' 1'", "''", "")
   with_tool(() => {
-    result = run_command("--seed 5 --starters {count}")
-    expect result.exit_code == 2 and result.stdout == "" and result.stderr.contains("--starters")
+    expect refusal("--seed 5 --starters {count}", 2).contains("--starters")
   })
 }
