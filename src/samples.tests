@@ -1,4 +1,4 @@
-// The puzzles and the sizes of map that several files of tests use. A puzzle is just its rows,
+// The puzzles and the sizes of map that the tests share. Most puzzles are just their rows,
 // which `file_of` makes into a file, and `diagrams.puzzle_of` into a Puzzle.
 
 // A test that draws its map's size makes many puzzles, so it keeps to those that are quick to make.
@@ -135,3 +135,17 @@ pub const large_reversed = """
   ..........................
   .3..2..2.2.3..4.........2.
   """
+
+// The ring as a person might type it, with Windows line ends and no last newline.
+pub const typed_ring = file_of(7, ring).trim_end().replace("\n", "\r\n")
+
+// The ring, with a number that isn't this seed.
+pub fn other_ring(seed: Size) -> Text {
+  file_of(if seed == 7 { 8 } else { 7 }, ring)
+}
+
+// A hard puzzle that the command makes, and the file that it saves.
+pub const options_42 = "--grade hard --seed 42 --width 9 --height 7"
+
+pub const file_42 =
+  "No. 42\n3.5.2.3.2\n.........\n3.4......\n....1.2.2\n..1......\n2..2...1.\n.....2..3\n"
