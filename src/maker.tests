@@ -62,7 +62,7 @@ test "a puzzle reaches every edge of its map" (seed: u32, width: TinySide, grade
   expect columns.min() == 0 and columns.max() == width - 1 and rows.min() == 0 and rows.max() == 7
 }
 
-// The rules in NOTES.md that make a puzzle worth printing.
+// The rules in NOTES.md and README.md that make a puzzle worth printing.
 fn expect_worth_printing(seed: Int, sea: Sea, grade: Grade, fewest_routes: Int) {
   graded = make(seed, sea, grade)
   paper = paper_for(graded.puzzle)
@@ -100,11 +100,4 @@ test "a hard puzzle argues about more routes on a larger map, in ten notes at mo
 test "the largest medium puzzle needs crossings for a third of its routes" {
   set_time_limit(120s)
   expect_worth_printing(1, Sea { width: 26, height: 26 }, :medium, fewest_routes: 0)
-}
-
-test "a hard puzzle needs several cut-off arguments, and no more than the key can hold" (
-  seed: u32,
-) {
-  steps = make(seed, Sea { width: 9, height: 9 }, :hard).steps
-  expect 2 <= steps.count(step => step is :rule_out(_)) <= 10
 }

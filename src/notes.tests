@@ -11,8 +11,26 @@ fn chain() -> Graded {
   Graded.of(puzzle_of(".\n".repeat(9) + rows.join("\n.\n")))
 }
 
+// A group that's larger than the chain repeats its islands, since the note only counts them.
 fn note_about(supposed: Int, group_size: Int) -> Text {
-  explain(chain(), CutOff { lane: 7, supposed, group: List.filled_by(group_size, i => Size(i)) })
+  graded = chain()
+  group = List.filled_by(group_size, i => Size(i % graded.puzzle.sites.size))
+  explain(graded, CutOff { lane: 7, supposed, group })
+}
+
+// Each wording of a note with no crossing, at its widest. No number has more than three digits.
+fn widest_note() -> Text {
+  "Before 200: {note_about(each(0..=2), each(1, 2, 3, 4, 5, 6, 7, 8, 100))}."
+}
+
+// The element that the key would print this note in.
+fn line_for(note: Text) -> Text { elements(solution_footer([note]).text(), "note")[0] }
+
+fn font_size(line: Str) -> F64 { float(attribute(line, "font-size")) }
+
+// Where on the page the note would end, if it were printed in this element.
+fn right_edge(line: Str, note: Str) -> F64 {
+  float(attribute(line, "x")) + text_width(note, font_size(line), is_bold: false)
 }
 
 test "a note names up to six islands, and counts a larger group" {
@@ -38,16 +56,6 @@ test "a note is about one group, even if the map would fall into three" {
     == ["having no bridge from D2 to G2 would cut off B2 and D2, so there's at least one"]
 }
 
-test "the widest note stays 10 mm from the edge of the page" {
-  svg = key_page("", Issue { number: 1, sea: Sea { width: 26, height: 26 }, graded: chain() })
-  line = elements(svg, "note")[0]
-
-  // The last digit stands for a group of ten or more.
-  text = "Before 200: {note_about(each(0..=2), each(1..=8))}.0"
-  width = text_width(text, float(attribute(line, "font-size")), is_bold: false)
-  expect float(attribute(line, "x")) + width <= 200.0
-}
-
 test "a note on a crossing says whether the supposed bridge does it, or one that it forces" {
   across = Span { from: Point { x: 0, y: 4 }, to: Point { x: 4, y: 4 } }
   down = Span { from: Point { x: 2, y: 2 }, to: Point { x: 2, y: 6 } }
@@ -56,21 +64,19 @@ test "a note on a crossing says whether the supposed bridge does it, or one that
   expect describe_crossing(above, across) == "force a bridge across the route from A5 to E5 and "
 }
 
-// The size at which the key would set this note, and where it would end.
-fn setting(note: Text) -> (F64, F64) {
-  line = elements(solution_footer([note]).text(), "note")[0]
-  size = float(attribute(line, "font-size"))
-  (size, float(attribute(line, "x")) + text_width(note, size, is_bold: false))
+test "a note with no crossing is set at the usual size, and stays 10 mm from the edge" {
+  svg = key_page("", Issue { number: 1, sea: Sea { width: 26, height: 26 }, graded: chain() })
+  usual_line = elements(svg, "note")[0]
+  note = widest_note()
+  expect font_size(line_for(note)) == font_size(usual_line) == 3.1
+  expect right_edge(usual_line, note) <= 200.0
 }
 
-test "only a note on a crossing is set smaller, and the widest still keeps 10 mm from the edge" {
-  // The group is given three digits, which is the most that it can have.
-  plain = "Before 200: {note_about(each(0..=2), each(1..=8))}.".replace("p of ", "p of 10")
-  expect setting(plain).0 == 3.1
-
+test "a note on a crossing is set small enough to stay 10 mm from the edge, and can be read" {
   route = Span { from: Point { x: 22, y: 9 }, to: Point { x: 22, y: 11 } }
   supposed = each(route, Span { from: Point { x: 0, y: 10 }, to: Point { x: 25, y: 10 } })
-  (size, right) = setting(plain.replace("would ", "would {describe_crossing(supposed, route)}"))
-  expect right <= 200.0
-  expect size >= 2.1  // That's the size of the bridges' numbers on the largest map.
+  note = widest_note().replace("would cut off", "would {describe_crossing(supposed, route)}cut off")
+  line = line_for(note)
+  expect right_edge(line, note) <= 200.0
+  expect font_size(line) >= 2.1  // That's the size of the bridges' numbers on the largest map.
 }

@@ -2,15 +2,21 @@
 # Tries the ways to give the built program, $PROGRAM, one file for two purposes.
 set -eu
 
-refused() {
+# clashes ARGUMENTS: the run is refused, since one of its files would overwrite another.
+clashes() {
   code=0
-  "$PROGRAM" --seed 1 "$@" 2> err || code=$?
+  "$PROGRAM" "$@" 2> err || code=$?
   test $code -eq 2
+  grep -q "would overwrite" err
+}
+
+key_clashes() {
+  clashes --seed 1 "$@"
   grep -q -e "--key would overwrite" err
 }
 
 # Two spellings of one file that doesn't exist yet.
-refused --out same.svg --key "$PWD/same.svg"
+key_clashes --out same.svg --key "$PWD/same.svg"
 test ! -e same.svg
 
 # Links to a file that doesn't exist yet.
@@ -19,9 +25,9 @@ ln -s y.svg l.svg
 ln -s l.svg chain.svg
 ln -s ../y.svg folder/up.svg
 for link in l.svg chain.svg folder/up.svg; do
-  refused -o y.svg -k $link
-  refused -o $link -k y.svg
-  refused -o $link -k l.svg
+  key_clashes -o y.svg -k $link
+  key_clashes -o $link -k y.svg
+  key_clashes -o $link -k l.svg
   test ! -e y.svg
 done
 
@@ -29,12 +35,12 @@ done
 echo old > y.svg
 ln y.svg hard.svg
 for link in l.svg hard.svg; do
-  refused -o y.svg -k $link
+  key_clashes -o y.svg -k $link
   test "$(cat y.svg)" = old
 done
 
 # The file that the puzzle is printed to.
-refused -k printed.svg > printed.svg
+key_clashes -k printed.svg > printed.svg
 test ! -s printed.svg
 
 # Links to two different files are followed, and so is a redirection beside a key.
@@ -53,13 +59,6 @@ cat puzzle.svg key.svg > both
 "$PROGRAM" --seed 1 -k /dev/stdout | cmp - both
 
 # Every output is kept off every other file that the run uses.
-clashes() {
-  code=0
-  "$PROGRAM" "$@" 2> err || code=$?
-  test $code -eq 2
-  grep -q "would overwrite" err
-}
-
 "$PROGRAM" --seed 2 --save kept.txt > /dev/null
 cp kept.txt original.txt
 ln -s kept.txt soft.txt
