@@ -114,3 +114,13 @@ test "too many starters for a key with a note on a crossing come before the same
     expect refusal("--from new.txt --last old.txt --starters 12", 1).contains("at most 11,")
   })
 }
+
+test "last issue's file is judged first, then the page's own, and their likeness before the starters"
+    with scenarios {
+  with_tool(() => {
+    write_file("3.txt", file_of(3, chain))
+    expect refusal("--from new.txt --last old.txt", 1).starts_with("bridges: old.txt: ")
+    expect refusal("--from new.txt --last 3.txt --starters 3", 1).starts_with("bridges: new.txt: ")
+    expect refusal("--from 3.txt --last 3.txt --starters 3", 1).contains("same puzzle")
+  })
+}
