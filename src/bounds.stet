@@ -267,6 +267,7 @@ pub fn Bounds.block_all_crossed(edit self, puzzle: Puzzle) {
     if is_crossed(puzzle, @fewest, lane) { @limit(lane, 0) }
   }
 
+  // Closing a lane draws no bridge, so every other lane keeps the room that it had.
   prove every marks: Marks {
     every lane in 0..puzzle.lanes.size {
       if (old self).mirrors(puzzle, marks) {

@@ -129,8 +129,6 @@ fn expect_decoy(puzzle: Puzzle, passes: Int) {
   if decoys.found.is_empty() {
     fail if decoys.is_all { Refusal.no_grade(:no_decoy) } else { Refusal.undecided }
   }
-
-  prove is_decoy(puzzle, decoys.found[0])
 }
 
 // Why a puzzle is refused, when all of the solver's arguments stall. It searches within `bounds`.

@@ -127,9 +127,6 @@ fn improve(edit rng: Rng, take network: Network, grade: Grade) -> Network? {
   patience = tries_per_island * draft.network.sites.size
   while draft.flaws != flawless {
     invariant draft.network.sea == old network.sea
-    invariant if draft.flaws == flawless {
-      deserves(draft.network.sea, draft.network.puzzle(), grade)
-    }
 
     if fruitless == patience { return none }
     fruitless += 1

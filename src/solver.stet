@@ -128,6 +128,7 @@ fn Solver.build_needed(edit self, puzzle: Puzzle) -> Bool {
   }
 
   while @pending.pop() is some(island) {
+    // This is why, once nothing is pending, every island is settled.
     invariant every other in 0..puzzle.sites.size { @is_seen_to(puzzle, other) }
 
     for at, lane in puzzle.lanes_at[island] {

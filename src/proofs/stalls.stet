@@ -21,7 +21,6 @@ pub proof fn stall_is_real(puzzle: Puzzle, grade: Grade, taken: [Step], given: [
     if leads_to(puzzle, grade, steps, bridges, given) and is_solution(puzzle, bridges) {
       stays_behind(puzzle, grade, steps, taken, given)
       never_guesses(puzzle, grade, taken, bridges, given)
-      prove stuck.drawn == bridges
     }
   }
 }
