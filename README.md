@@ -206,10 +206,10 @@ Each run also checks that:
 - Neither last issue's rows nor its number are the page's own. It's proved that no page with an
   answer skips this check.
 
-**The proofs stop short of the pages.** They're about the puzzle, its answer and its steps, and not the SVG or
-text that's drawn from them. They don't say that a search ends or succeeds, how seldom a file is
-undecided, or that nothing panics. "Medium" is judged by the arguments above, so deeper trial and
-error might solve one without using crossings.
+**The proofs stop short of the pages.** They're about the puzzle, its answer and its steps, and not
+the SVG or text that's drawn from them. They don't say that a search ends or succeeds, how seldom a
+file is undecided, or that nothing panics. "Medium" is judged by the arguments above, so deeper
+trial and error might solve one without using crossings.
 
 **These are only tested,** mostly against a plain model that shares no code with the program:
 - The definitions of "straight" and "passes over", which the proofs rest on, are right

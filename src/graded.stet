@@ -69,7 +69,7 @@ pub fn Graded.of(puzzle: Puzzle, passes: Int = max_passes) -> Graded {
 }
 
 // Judges a puzzle that's beyond medium. It needs one solution, a short key and a decoy, and is
-// refused for the first of those that it's known to lack. Only then is it `undecided`.
+// refused for the first of those that it's known to lack. So `no_decoy` wins over an undecided key.
 fn Graded.hard(puzzle: Puzzle, passes: Int) -> Graded {
   proved require stalls(puzzle, :easy) and is_beyond(puzzle, :easy, given: [])
   proved require stalls(puzzle, :medium) and is_beyond(puzzle, :medium, given: [])

@@ -1,5 +1,5 @@
-// The puzzles and the sizes of map that the tests share. Most puzzles are just their rows,
-// which `file_of` makes into a file, and `diagrams.puzzle_of` into a Puzzle.
+// The puzzles and the sizes of map that the tests share. Most puzzles are just their rows, which
+// `file_of` makes into a file, and `diagrams.puzzle_of` into a Puzzle.
 
 // A test that draws its map's size makes many puzzles, so it keeps to those that are quick to make.
 pub type SmallSide = Int where 7 <= it <= 12

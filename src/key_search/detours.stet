@@ -50,8 +50,8 @@ pub fn without_detours(puzzle: Puzzle, finished: Solver, edit trials: Int) -> Re
   Reworked { steps, is_done: true, vital_lanes }
 }
 
-// The solver's own key, or none if it stalls. This is for claims and tests. The program has always
-// solved the puzzle already, so it goes straight to `without_detours`.
+// The solver's own key, or none if it stalls. This is for claims and tests. Other callers already
+// have a finished solver, so they save time by going straight to `without_detours`.
 pub fn own_key(puzzle: Puzzle) -> Reworked? {
   solver = solve(puzzle, :hard)
   if not solver.is_finished() { return none }
